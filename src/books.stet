@@ -1,0 +1,93 @@
+// The depot's books, and the filters that select a group of sacks from them. The player may see all
+// of this for free, so nothing here knows what a sack really weighs.
+import ./sources { Cart, Facet, Season, Shed, Source, Supplier }
+
+// A weight in hundredths of a kilogram. A whole percent of whole kilograms is exact in this unit,
+// so nothing is ever rounded.
+pub type Weight = Int
+
+pub const kilogram: Weight = 100
+
+pub type SackKilos = Int where 45 <= it <= 55
+
+// One delivery, which is kept together as one stack.
+pub data Receipt { stack: Size, shed: Shed, supplier: Supplier, season: Season, cart: Cart }
+
+// `number` counts from 1 within the stack, and `kilos` is the weight that was written down.
+pub data Sack { receipt: Receipt, number: Size, kilos: SackKilos }
+
+pub data Books { suspects: List<Source>, sacks: List<Sack> }
+
+// How far the player has drilled down among the stacks that the ticks select.
+pub type Scope = depot | stack(Size) | sack(stack: Size, number: Size)
+
+pub data Filter { ticked: List<Source> = [], scope: Scope = :depot }
+
+pub fn Receipt.source(self, facet: Facet) -> Source {
+  match facet {
+    :shed => :shed(@shed)
+    :supplier => :supplier(@supplier)
+    :season => :season(@season)
+    :cart => :cart(@cart)
+  }
+}
+
+pub fn Receipt.names(self, source: Source) -> Bool { @source(source.facet()) == source }
+
+pub fn Sack.booked(self) -> Weight { @kilos * kilogram }
+
+pub fn Sack.drying(self) -> Weight { @kilos * @receipt.season.drying_percent }
+
+// What the sack weighs today, if nobody has taken anything from it.
+pub fn Sack.honest_weight(self) -> Weight { @booked() - @drying() }
+
+pub fn Filter.toggle(edit self, source: Source) {
+  if @ticked.find(source) is some(at) { _ = @ticked.remove(at) } else { @ticked.push(source) }
+}
+
+// A receipt has to match one tick in each facet that has any.
+pub fn Filter.admits(self, receipt: Receipt) -> Bool {
+  @ticked.all(tick => @ticked.has(receipt.source(tick.facet())))
+}
+
+pub fn Filter.selects(self, sack: Sack) -> Bool {
+  is_in_scope = match @scope {
+    :depot => true
+    :stack(stack) => sack.receipt.stack == stack
+    :sack(stack, number) => sack.receipt.stack == stack and sack.number == number
+  }
+
+  is_in_scope and @admits(sack.receipt)
+}
+
+pub fn Books.group(self, filter: Filter) -> List<Sack> {
+  @sacks.filter(sack => filter.selects(sack))
+}
+
+// How many of the group's sacks came through this source.
+pub fn Books.count(self, filter: Filter, source: Source) -> Size {
+  @sacks.count(sack => filter.selects(sack) and sack.receipt.names(source))
+}
+
+pub fn Books.booked(self, filter: Filter) -> Weight { @group(filter).sum(sack => sack.booked()) }
+
+pub fn Books.drying(self, filter: Filter) -> Weight { @group(filter).sum(sack => sack.drying()) }
+
+pub data Stack { receipt: Receipt, sacks: Size, booked: Weight }
+
+// The stacks that the group's sacks are in, counting only those sacks.
+pub fn Books.stacks(self, filter: Filter) -> List<Stack> {
+  var stacks = Map<Size, Stack>()
+  for sack in @group(filter) {
+    receipt = sack.receipt
+    edit stack = stacks.get_or_insert(receipt.stack, Stack { receipt, sacks: 0, booked: 0 })
+    stack.sacks += 1
+    stack.booked += sack.booked()
+  }
+
+  stacks.values()
+}
+
+pub fn Books.suspects_in(self, facet: Facet) -> List<Source> {
+  @suspects.filter(suspect => suspect.facet() == facet)
+}
