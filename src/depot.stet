@@ -1,0 +1,72 @@
+// What's really in the sacks, and who is to blame. No method changes a Depot.
+import ./books { Books, Filter, Sack, Weight }
+import ./sources { Source }
+
+// The player is told that every sack from the source lacks this much, beyond its drying.
+pub const least_theft: Weight = 1_00
+pub const most_theft: Weight = 2_00
+
+pub type Theft = Weight where least_theft <= it <= most_theft
+
+pub type Depot { pub readonly books: Books, pub readonly culprit: Source, weights: List<Weight> }
+  claim @books.suspects.has(@culprit)
+  claim @weights.size == @books.sacks.size
+  claim every at, sack in @books.sacks { is_true_weight(@weights[at], sack, @culprit) }
+
+// Every sack from the culprit is short, and every other sack has only dried.
+spec fn is_true_weight(weight: Int, sack: Sack, culprit: Source) -> Bool {
+  missing = sack.honest_weight() - weight
+  if sack.receipt.names(culprit) { least_theft <= missing <= most_theft } else { missing == 0 }
+}
+
+// `thefts` says what would be taken from each sack, if it came through the culprit.
+pub fn Depot.new(take books: Books, culprit: Source, thefts: [Theft]) -> Depot {
+  require books.suspects.has(culprit), thefts.size == books.sacks.size
+  claim result.books == books and result.culprit == culprit
+
+  var weights = List<Weight>()
+  for at, sack in books.sacks {
+    invariant weights.size == at
+    invariant every done in 0..at { is_true_weight(weights[done], books.sacks[done], culprit) }
+
+    taken = if sack.receipt.names(culprit) { thefts[at] } else { 0 }
+    weights.push(sack.honest_weight() - taken)
+  }
+
+  Depot { books, culprit, weights }
+}
+
+// The sum of the group's sacks, among the first `end` in the books.
+spec fn Depot.sum_before(self, filter: Filter, end: Int) -> Int {
+  if end <= 0 or end > @books.sacks.size { return 0 }
+  last = if filter.selects(@books.sacks[end - 1]) { @weights[end - 1] } else { 0 }
+  @sum_before(filter, end - 1) + last
+}
+
+pub spec fn Depot.sum_of_sacks(self, filter: Filter) -> Int {
+  @sum_before(filter, @books.sacks.size)
+}
+
+// After drying, the group lacks one theft for each of its sacks that came through `source`.
+pub spec fn is_explained(sacks: [Sack], filter: Filter, source: Source, weight: Int) -> Bool {
+  honest = sacks.sum(sack => if filter.selects(sack) { sack.honest_weight() } else { 0 })
+  count = sacks.count(sack => filter.selects(sack) and sack.receipt.names(source))
+  least_theft * count <= honest - weight <= most_theft * count
+}
+
+pub fn Depot.weigh(self, filter: Filter) -> Weight {
+  claim result == @sum_of_sacks(filter)
+
+  // Drying never looks like theft, and never hides it.
+  claim is_explained(@books.sacks, filter, @culprit, result)
+
+  var total = 0
+  for at, sack in @books.sacks {
+    invariant total == @sum_before(filter, at)
+    invariant is_explained(@books.sacks[..at], filter, @culprit, total)
+
+    if filter.selects(sack) { total += @weights[at] }
+  }
+
+  total
+}
