@@ -1,0 +1,76 @@
+// What follows from the books and the weighings, for someone who doesn't know the culprit.
+import ./books { Books, Filter, Weight }
+import ./depot { Depot, is_explained, least_theft, most_theft }
+import ./sources { Source }
+
+pub data Weighing { filter: Filter, weight: Weight }
+
+// The part of the group's loss that drying doesn't account for.
+pub fn Weighing.shortage(self, books: Books) -> Weight {
+  books.sacks.sum(sack => if @filter.selects(sack) { sack.honest_weight() } else { 0 }) - @weight
+}
+
+// A suspect is cleared by having too many sacks in the group for its shortage, or too few.
+pub fn Weighing.fits(self, books: Books, suspect: Source) -> Bool {
+  claim result == is_explained(books.sacks, @filter, suspect, @weight)
+
+  count = books.count(@filter, suspect)
+  least_theft * count <= @shortage(books) <= most_theft * count
+}
+
+pub fn suspects_left(books: Books, weighings: [Weighing]) -> List<Source> {
+  claim every suspect: Source {
+    result.has(suspect) == (books.suspects.has(suspect) and explains_all(books, weighings, suspect))
+  }
+
+  books.suspects.filter(suspect => weighings.all(weighing => weighing.fits(books, suspect)))
+}
+
+pub spec fn explains_all(books: Books, weighings: [Weighing], suspect: Source) -> Bool {
+  every weighing in weighings {
+    is_explained(books.sacks, weighing.filter, suspect, weighing.weight)
+  }
+}
+
+// Whether every shortage that one number of robbed sacks could cause differs from every shortage
+// that the other could.
+pub fn are_far_apart(count: Size, other: Size) -> Bool {
+  most_theft * count < least_theft * other or most_theft * other < least_theft * count
+}
+
+// A method is a list of groups to weigh. It's complete if, for any two suspects, one of its
+// weighings is sure to clear one when the other is guilty.
+pub spec fn is_complete(books: Books, method: [Filter]) -> Bool {
+  every one in books.suspects {
+    every other in books.suspects {
+      one == other or any filter in method {
+        are_far_apart(books.count(filter, one), books.count(filter, other))
+      }
+    }
+  }
+}
+
+pub fn check_method(books: Books, method: [Filter]) -> Bool {
+  claim result == is_complete(books, method)
+
+  books.suspects.all(one => books.suspects.all(other => {
+    one == other
+      or method.any(filter => are_far_apart(books.count(filter, one), books.count(filter, other)))
+  }))
+}
+
+pub fn follow(method: [Filter], depot: Depot) -> List<Weighing> {
+  claim result.size == method.size
+  claim every at, filter in method {
+    result[at].filter == filter and result[at].weight == depot.sum_of_sacks(filter)
+  }
+
+  // A complete method leaves the culprit, and nobody else.
+  claim if is_complete(depot.books, method) {
+    every suspect in depot.books.suspects {
+      explains_all(depot.books, result, suspect) == (suspect == depot.culprit)
+    }
+  }
+
+  method.map(filter => Weighing { filter, weight: depot.weigh(filter) })
+}

@@ -1,0 +1,46 @@
+import ./depot { Theft }
+import ./samples { small_books, ticking }
+
+fn left_after(take filter: Filter, weight: Weight) -> List<Str> {
+  suspects_left(small_books(), [Weighing { filter, weight }]).map(suspect => suspect.title())
+}
+
+fn each_stack() -> List<Filter> { List.filled_by(4, at => Filter { scope: :stack(at + 1) }) }
+
+test "everyone is a suspect at first" {
+  expect suspects_left(small_books(), []) == small_books().suspects
+}
+
+test "a group that has only dried clears everyone who handled it" {
+  expect left_after(Filter { scope: :stack(1) }, 94_00) == ["River", "Birch", "Winter", "Blue"]
+}
+
+test "a short group clears everyone who didn't handle it" {
+  expect left_after(Filter { scope: :stack(1) }, 91_00) == ["North", "Abbot", "Spring", "Red"]
+}
+
+test "the size of a shortage says how many sacks were robbed" {
+  // After drying, the North shed's three sacks should weigh 138.55 kg.
+  north = ticking([:shed(:north)])
+  expect left_after(north, 138_55 - 1_00) == ["Birch", "Winter", "Blue"]
+  expect left_after(north, 138_55 - 2_00) == ["Abbot", "Birch", "Spring", "Winter", "Red", "Blue"]
+  expect left_after(north, 138_55 - 2_01) == ["Abbot", "Spring", "Red"]
+  expect left_after(north, 138_55 - 6_00) == ["North"]
+}
+
+test "one heavily robbed sack can pass for two lightly robbed ones, but not for three" {
+  expect not are_far_apart(1, 2) and are_far_apart(1, 3) and are_far_apart(3, 1)
+  expect are_far_apart(0, 1) and not are_far_apart(0, 0)
+}
+
+test "a method that could leave two suspects is rejected" {
+  expect check_method(small_books(), each_stack())
+  expect not check_method(small_books(), each_stack()[..2])
+  expect not check_method(small_books(), [])
+}
+
+test "a complete method finds any culprit, whatever was taken" (thefts: [Theft; 7]) {
+  culprit = small_books().suspects[each(0..8)]
+  robbed = Depot.new(small_books(), culprit, thefts)
+  expect suspects_left(small_books(), follow(each_stack(), robbed)) == [culprit]
+}
