@@ -34,7 +34,7 @@ pub spec fn explains_all(books: Books, weighings: [Weighing], suspect: Source) -
 
 // Whether every shortage that one number of robbed sacks could cause differs from every shortage
 // that the other could.
-pub fn are_far_apart(count: Size, other: Size) -> Bool {
+pub fn are_far_apart(count: Int, other: Int) -> Bool {
   most_theft * count < least_theft * other or most_theft * other < least_theft * count
 }
 
