@@ -32,9 +32,14 @@ pub spec fn explains_all(books: Books, weighings: [Weighing], suspect: Source) -
   }
 }
 
-// Whether every shortage that one number of robbed sacks could cause differs from every shortage
-// that the other could.
+// Whether some shortage could be caused by either number of robbed sacks.
+spec fn can_be_confused(count: Int, other: Int) -> Bool {
+  least_theft * max(count, other) <= most_theft * min(count, other)
+}
+
 pub fn are_far_apart(count: Int, other: Int) -> Bool {
+  claim if count >= 0 and other >= 0 { result == not can_be_confused(count, other) }
+
   most_theft * count < least_theft * other or most_theft * other < least_theft * count
 }
 
@@ -44,7 +49,7 @@ pub spec fn is_complete(books: Books, method: [Filter]) -> Bool {
   every one in books.suspects {
     every other in books.suspects {
       one == other or any filter in method {
-        are_far_apart(books.count(filter, one), books.count(filter, other))
+        not can_be_confused(books.count(filter, one), books.count(filter, other))
       }
     }
   }

@@ -38,10 +38,8 @@ fn tidied(filter: Filter, books: Books) -> Filter {
   var ticked = List<Source>()
   group = books.group(filter)
   for facet in Facet.all {
-    others = Filter {
-      ticked: ticked + filter.ticked.filter(tick => Int(tick.facet()) > Int(facet)),
-    }
-
+    later = filter.ticked.filter(tick => Int(tick.facet()) > Int(facet))
+    others = Filter { ticked: later + ticked }
     if books.group(others) != group {
       ticked.append(books.suspects_in(facet).filter(suspect => books.count(filter, suspect) > 0))
     }

@@ -1,0 +1,82 @@
+// One case as it's played: the weighings that have been spent, and the accusation that ends it.
+// The depot is private, so the rest of the program can only learn about it from the scales.
+import ./books { Books, Filter }
+import ./depot { Depot }
+import ./evidence { Weighing, explains_all, follow, is_complete }
+import ./sources { Source }
+
+pub type Audit {
+  depot: Depot,
+  method: List<Filter>,
+  pub readonly allowance: Size,
+  pub readonly weighings: List<Weighing> = [],
+  pub readonly accused: Source? = none,
+}
+  // The case can be solved within its allowance.
+  claim @method.size <= @allowance and is_complete(@depot.books, @method)
+  claim @weighings.size <= @allowance
+  claim every weighing in @weighings { weighing.weight == @depot.sum_of_sacks(weighing.filter) }
+  // The evidence never clears the culprit.
+  claim explains_all(@depot.books, @weighings, @depot.culprit)
+  // The sacks, the culprit and the allowance never change.
+  claim every method { @depot == old @depot and @allowance == old @allowance }
+
+pub type Refusal = case_closed | no_weighings_left
+
+// What the player is told once the case is closed. `solution` is what the method would have found.
+pub data Verdict { accused: Source, culprit: Source, is_won: Bool, solution: List<Weighing> }
+
+pub fn Audit.new(take depot: Depot, take method: List<Filter>, allowance: Size) -> Audit {
+  proved require method.size <= allowance and is_complete(depot.books, method)
+  claim result.allowance == allowance and result.weighings.is_empty() and result.accused is none
+
+  Audit { depot, method, allowance }
+}
+
+pub fn Audit.books(self) -> read Books { @depot.books }
+
+pub fn Audit.weighings_left(self) -> Size { @allowance - @weighings.size }
+
+pub fn Audit.weigh(edit self, take filter: Filter) {
+  claim fails == (old @accused is not none or old @weighings.size == @allowance)
+  claim if fails {
+    self == old self
+  } else {
+    @weighings.size == old @weighings.size + 1
+      and @weighings[..@weighings.size - 1] == old @weighings
+      and @weighings[@weighings.size - 1].filter == old filter
+  }
+
+  claim @accused == old @accused
+
+  if @accused is not none { fail Refusal.case_closed }
+  if @weighings_left() == 0 { fail Refusal.no_weighings_left }
+  @weighings.push(Weighing { filter, weight: @depot.weigh(filter) })
+}
+
+// Only the first accusation counts.
+pub fn Audit.accuse(edit self, suspect: Source) {
+  claim @accused == (old @accused else suspect)
+  claim @weighings == old @weighings
+
+  if @accused is none { @accused = suspect }
+}
+
+pub fn Audit.verdict(self) -> Verdict? {
+  claim (result is none) == (@accused is none)
+  claim if result is some(verdict) {
+    verdict.is_won == (@accused == @depot.culprit)
+      and verdict.accused == @accused
+      and verdict.culprit == @depot.culprit
+  }
+
+  claim if result is some(verdict) {
+    verdict.solution.size <= @allowance and every suspect in @depot.books.suspects {
+      explains_all(@depot.books, verdict.solution, suspect) == (suspect == @depot.culprit)
+    }
+  }
+
+  accused = try @accused
+  culprit = @depot.culprit
+  Verdict { accused, culprit, is_won: accused == culprit, solution: follow(@method, @depot) }
+}

@@ -1,0 +1,37 @@
+import ./evidence { check_method, suspects_left }
+import ./samples { small_books }
+
+fn stack(number: Size) -> Filter { Filter { scope: :stack(number) } }
+
+// Birch takes 1.5 kg from each sack, and there are four weighings.
+fn small_audit() -> Audit {
+  robbed = Depot.new(small_books(), :supplier(:birch), [1_50; 7])
+  method: List<Filter> = [stack(1), stack(2), stack(3), stack(4)]
+  if not check_method(robbed.books, method) { panic("the sample's method is complete") }
+  Audit.new(robbed, method, 4)
+}
+
+test "the whole allowance can be spent, and no more" {
+  var audit = small_audit()
+  for number in 1..=4 { audit.weigh(stack(number)) }
+  expect audit.weighings.map(weighing => weighing.weight) == [94_00, 43_05, 153_45, 48_00]
+  expect audit.weigh(Filter {}) fails :no_weighings_left
+}
+
+test "the case can still be won after the last weighing" {
+  var audit = small_audit()
+  for number in 1..=4 { audit.weigh(stack(number)) }
+  expect audit.verdict() is none
+  audit.accuse(:supplier(:birch))
+  expect audit.verdict()?.is_won == true
+}
+
+test "a wrong accusation closes the case for good" {
+  var audit = small_audit()
+  audit.accuse(:season(:spring))
+  audit.accuse(:supplier(:birch))
+  expect audit.weigh(Filter {}) fails :case_closed
+  verdict = audit.verdict() else panic("the case is closed")
+  expect not verdict.is_won and verdict.culprit == :supplier(:birch)
+  expect suspects_left(audit.books(), verdict.solution) == [verdict.culprit]
+}
