@@ -58,10 +58,23 @@ pub spec fn is_complete(books: Books, method: [Filter]) -> Bool {
 pub fn check_method(books: Books, method: [Filter]) -> Bool {
   claim result == is_complete(books, method)
 
-  books.suspects.all(one => books.suspects.all(other => {
-    one == other
-      or method.any(filter => are_far_apart(books.count(filter, one), books.count(filter, other)))
-  }))
+  counts: List<List<Int>> =
+    books.suspects.map(suspect => method.map(filter => books.count(filter, suspect)))
+  for i, one in books.suspects {
+    for j, other in books.suspects {
+      if one != other and not are_told_apart(counts[i], counts[j]) { return false }
+    }
+  }
+
+  true
+}
+
+fn are_told_apart(counts: [Int], others: [Int]) -> Bool {
+  for at, count in counts {
+    if are_far_apart(count, others[at]) { return true }
+  }
+
+  false
 }
 
 pub fn follow(method: [Filter], depot: Depot) -> List<Weighing> {

@@ -39,7 +39,7 @@ fn tidied(filter: Filter, books: Books) -> Filter {
   group = books.group(filter)
   for facet in Facet.all {
     later = filter.ticked.filter(tick => Int(tick.facet()) > Int(facet))
-    others = Filter { ticked: later + ticked }
+    others = Filter { ticked: later + copy ticked }
     if books.group(others) != group {
       ticked.append(books.suspects_in(facet).filter(suspect => books.count(filter, suspect) > 0))
     }

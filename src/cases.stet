@@ -1,0 +1,95 @@
+// Deals the cases. A rank and a number always give the same one.
+import random { Rng }
+import ./audit { Audit }
+import ./books { Books, Receipt, Sack, SackKilos }
+import ./depot { Depot, Theft, least_theft, most_theft }
+import ./planner
+import ./sources { Cart, Season, Shed, Source, Supplier }
+
+// `breadth` is the number of sheds, of suppliers and of carts.
+pub table Rank | title: Str | breadth: Size | allowance: Size | is_drying_worked_out: Bool
+    | are_names_struck: Bool {
+  apprentice | "Apprentice" | 3 | 4 | true  | true
+  auditor    | "Auditor"    | 5 | 4 | true  | false
+  inspector  | "Inspector"  | 7 | 3 | false | false
+}
+
+pub type CaseNumber = Int where it >= 1
+
+pub const stacks_per_shed = 6
+pub const most_sacks_in_stack = 12
+const fewest_sacks_in_stack = 2
+
+// How far one theft strays from the thief's habit.
+const theft_spread = 10
+
+// Returns `size` cards in a random order, with each choice about as common as the others.
+fn deck<T: Copy>(choices: [T], size: Size, edit rng: Rng) -> List<T> {
+  var cards = List.filled_by(size, at => choices[at % choices.size])
+  rng.shuffle(edit cards)
+  cards
+}
+
+fn write_books(breadth: Size, edit rng: Rng) -> Books {
+  sheds = Shed.all[..breadth]
+  suppliers = Supplier.all[..breadth]
+  carts = Cart.all[..breadth]
+  stack_count = breadth * stacks_per_shed
+  supplier_deck = deck(suppliers, stack_count, edit rng)
+  cart_deck = deck(carts, stack_count, edit rng)
+  var season_deck = deck(Season.all, stack_count, edit rng)
+
+  // A shed fills from its oldest stack to its newest.
+  for first in 0..stack_count by stacks_per_shed {
+    season_deck[first..first + stacks_per_shed].sort_by(season => Int(season))
+  }
+
+  var sacks = List<Sack>()
+  for at in 0..stack_count {
+    receipt = Receipt {
+      stack: at + 1,
+      shed: sheds[at / stacks_per_shed],
+      supplier: supplier_deck[at],
+      season: season_deck[at],
+      cart: cart_deck[at],
+    }
+
+    for number in 1..=rng.between(fewest_sacks_in_stack, most_sacks_in_stack) {
+      sacks.push(Sack { receipt, number, kilos: SackKilos(rng.between(45, 55)) })
+    }
+  }
+
+  suspects = sheds.map(shed => Source.shed(shed))
+    + suppliers.map(supplier => Source.supplier(supplier))
+    + Season.all.map(season => Source.season(season))
+    + carts.map(cart => Source.cart(cart))
+  Books { suspects, sacks }
+}
+
+// The thief has a habit. If each theft were drawn afresh they'd average out, and any shortage would
+// give away almost exactly how many sacks were robbed.
+fn draw_thefts(count: Size, edit rng: Rng) -> List<Theft> {
+  habit = rng.between(least_theft + theft_spread, most_theft - theft_spread)
+  var thefts = List<Theft>()
+  for _ in 0..count {
+    thefts.push(Theft(habit + rng.between(-theft_spread, theft_spread)))
+  }
+
+  thefts
+}
+
+pub fn deal(rank: Rank, number: CaseNumber) -> Audit {
+  claim result.allowance == rank.allowance
+  claim result.weighings.is_empty() and result.accused is none
+
+  var rng = random.stream(number, Int(rank))
+  loop {
+    books = write_books(rank.breadth, edit rng)
+    method = planner.find_method(books, rank.allowance, edit rng) else continue
+
+    // The culprit is drawn after the books are settled, so that they can't hint at it.
+    culprit = books.suspects[rng.below(books.suspects.size)]
+    thefts = draw_thefts(books.sacks.size, edit rng)
+    return Audit.new(Depot.new(books, culprit, thefts), method, rank.allowance)
+  }
+}
