@@ -93,3 +93,6 @@ pub fn deal(rank: Rank, number: CaseNumber) -> Audit {
     return Audit.new(Depot.new(books, culprit, thefts), method, rank.allowance)
   }
 }
+
+// Four digits are easy to pass on to a friend.
+pub fn random_number() -> CaseNumber { 1 + Random.below(9999) }

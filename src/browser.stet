@@ -1,0 +1,44 @@
+// The part of the screen where the player reads the books and selects a group.
+import extra/term_ui as ui
+import extra/tui { Style }
+import ./desk { Desk }
+import ./sources { Facet, Source }
+import ./styles { faint, plain, strong }
+
+pub fn show(edit desk: Desk) {
+  ui.panel("The books", height: :fill, padding: (1, 0), border_style: faint, () => names(edit desk))
+}
+
+fn names(edit desk: Desk) {
+  ui.row(
+    gap: 3,
+    () => for facet in Facet.all {
+      ui.column(width: :fixed(16), () => {
+        ui.label("{facet.heading.pad_end(11)}sacks", style: faint)
+        for name in desk.books().suspects_in(facet) { name_row(desk, name) }
+      })
+    },
+  )
+
+  if ui.is_pressed(:left) or ui.is_pressed(:char('h')) { desk.move_cursor(-1, 0) }
+  if ui.is_pressed(:right) or ui.is_pressed(:char('l')) { desk.move_cursor(1, 0) }
+  if ui.is_pressed(:up) or ui.is_pressed(:char('k')) { desk.move_cursor(0, -1) }
+  if ui.is_pressed(:down) or ui.is_pressed(:char('j')) { desk.move_cursor(0, 1) }
+  if ui.is_pressed(:char(' '), help: "tick") { desk.toggle_tick() }
+  if ui.is_pressed(:char('c'), help: "clear") { desk.clear_ticks() }
+}
+
+// The number is how many of the selected sacks came through this name.
+fn name_row(desk: Desk, name: Source) {
+  is_ticked = desk.filter.ticked.has(name)
+  box = if is_ticked { "[■]" } else { "[ ]" }
+  count = desk.books().count(desk.filter, name)
+  shown_count: Text = if count == 0 { "·" } else { "{count}" }
+  style = Style {
+    ..if is_ticked { strong } else { plain },
+    color: if name is :season(season) { styles.season_color(season) } else { :usual },
+    reverse: name == desk.name_at_cursor(),
+  }
+
+  ui.label("{box} {name.title().pad_end(8)}{shown_count.pad_start(4)}", style: style)
+}

@@ -1,0 +1,46 @@
+// The auditor's desk: a case, what's selected in its books, and what the player can do there.
+import ./audit { Audit }
+import ./books { Books, Filter }
+import ./cases { CaseNumber, Rank }
+import ./sources { Facet, Source }
+
+pub type Desk {
+  pub readonly rank: Rank,
+  pub readonly number: CaseNumber,
+  pub readonly audit: Audit,
+  pub readonly filter: Filter = Filter {},
+  // The cursor's place among the names.
+  column: Size = 0,
+  row: Size = 0,
+}
+
+pub fn Desk.new(rank: Rank, number: CaseNumber) -> Desk {
+  Desk { rank, number, audit: cases.deal(rank, number) }
+}
+
+pub fn Desk.books(self) -> read Books { @audit.books() }
+
+fn Desk.names_in_column(self) -> List<Source> { @books().suspects_in(Facet.all[@column]) }
+
+pub fn Desk.name_at_cursor(self) -> Source { @names_in_column()[@row] }
+
+// The cursor wraps around at the edges.
+pub fn Desk.move_cursor(edit self, columns: Int, rows: Int) {
+  claim @audit == old @audit
+
+  @column = (@column + columns).floor_mod(Facet.all.size)
+  height = @names_in_column().size
+  @row = (min(@row, height - 1) + rows).floor_mod(height)
+}
+
+pub fn Desk.toggle_tick(edit self) {
+  claim @audit == old @audit
+
+  @filter.toggle(@name_at_cursor())
+}
+
+pub fn Desk.clear_ticks(edit self) {
+  claim @audit == old @audit
+
+  @filter = Filter {}
+}

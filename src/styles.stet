@@ -1,0 +1,15 @@
+// The look of the game. Nothing is told by color alone.
+import extra/tui { Color, Style }
+import ./sources { Season }
+
+pub const plain = Style {}
+pub const faint = Style { dim: true }
+pub const strong = Style { bold: true }
+pub const accent = Style { color: :yellow, bold: true }
+
+pub table season_color(season: Season) -> Color {
+  :spring => :green
+  :summer => :yellow
+  :autumn => :magenta
+  :winter => :cyan
+}

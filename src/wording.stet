@@ -1,0 +1,32 @@
+// Puts weights and groups into words.
+import ./books { Books, Filter, Weight, kilogram }
+import ./sources { Facet }
+
+// Kilograms with both decimal places, which is every digit that a Weight has.
+pub fn exact_kilos(weight: Weight) -> Text {
+  require weight >= 0
+
+  "{(weight / kilogram).with_commas()}.{(weight % kilogram).zero_pad(2)}"
+}
+
+// Leaves off ".00", as the books do.
+pub fn kilos(weight: Weight) -> Text { exact_kilos(weight).trim_suffix(".00") }
+
+pub fn group_name(books: Books, filter: Filter) -> Text {
+  match filter.scope {
+    :sack(stack, number) => "Stack {stack}, sack {number}"
+    :stack(stack) => "Stack {stack}"
+    :depot if filter.ticked.is_empty() => "The whole depot"
+    :depot => Facet.all
+      .map(facet => books.suspects_in(facet).filter(name => filter.ticked.has(name)))
+      .filter(names => not names.is_empty())
+      .map(names => names.map(name => name.title()).join("/"))
+      .join(", ")
+  }
+}
+
+pub fn group_size(books: Books, filter: Filter) -> Text {
+  sacks = books.group(filter).size
+  if sacks == 0 { return "no sacks" }
+  "{sacks.with_noun("sack", "sacks")}, booked at {kilos(books.booked(filter))} kg"
+}

@@ -1,0 +1,10 @@
+import ./samples { small_books, ticking }
+
+expect exact_kilos(1234_05) == "1,234.05" and exact_kilos(0) == "0.00"
+expect kilos(1200_00) == "1,200" and kilos(1_50) == "1.50"
+
+test "a group is named in the order of the books, whichever tick came first" {
+  filter = ticking([:cart(:red), :shed(:river), :shed(:north)])
+  expect group_name(small_books(), filter) == "North/River, Red"
+  expect group_size(small_books(), filter) == "3 sacks, booked at 150 kg"
+}
