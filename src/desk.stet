@@ -2,6 +2,7 @@
 import ./audit { Audit }
 import ./books { Books, Filter }
 import ./cases { CaseNumber, Rank }
+import ./evidence { Weighing }
 import ./sources { Facet, Source }
 
 pub type Desk {
@@ -9,6 +10,8 @@ pub type Desk {
   pub readonly number: CaseNumber,
   pub readonly audit: Audit,
   pub readonly filter: Filter = Filter {},
+  // Why the last key was refused, if it was.
+  pub notice: Text = "",
   // The cursor's place among the names.
   column: Size = 0,
   row: Size = 0,
@@ -43,4 +46,33 @@ pub fn Desk.clear_ticks(edit self) {
   claim @audit == old @audit
 
   @filter = Filter {}
+}
+
+// Where the selected sacks are among these weighings, by whatever ticks they were selected then.
+pub fn Desk.find_selection(self, weighings: [Weighing]) -> Size? {
+  group = @books().group(@filter)
+  weighings.find_where(weighing => @books().group(weighing.filter) == group)
+}
+
+// A weighing that could tell the player nothing is refused, so that a slip doesn't cost one.
+pub fn Desk.weigh(edit self) {
+  if @books().group(@filter).is_empty() {
+    @notice = "Those ticks select no sacks, so there's nothing to weigh."
+  } else if @find_selection(@audit.weighings) is some(at) {
+    @notice = "You weighed exactly these sacks in weighing {at + 1}, and they haven't changed."
+  } else {
+    @audit.weigh(@filter) catch refusal {
+      @notice = match refusal {
+        :no_weighings_left => "You have no weighings left. The books are still free to read."
+        :case_closed => "The case is closed."
+      }
+    }
+  }
+}
+
+// Selects the group of an earlier weighing again.
+pub fn Desk.recall(edit self, weighing: Weighing) {
+  claim @audit == old @audit
+
+  @filter = weighing.filter
 }

@@ -3,21 +3,33 @@ import extra/term_ui as ui
 import extra/tui { Run }
 import ./browser
 import ./desk { Desk }
+import ./notebook
 import ./styles { accent, faint, strong }
 import ./wording
 
 pub fn show(edit desk: Desk) {
+  ui.intercept_keys(_ => {
+    desk.notice.clear()
+    false
+  })
+
   heading(desk)
   browser.show(edit desk)
   selection(desk)
+  notebook.show(edit desk)
+  ui.column(height: :fixed(2), padding: (1, 0), () => advice(desk))
+  if ui.is_pressed(:char('w'), help: "weigh") { desk.weigh() }
   if ui.is_pressed(:char('q'), help: "quit") { ui.quit() }
-  ui.key_help()
+  ui.row(padding: (1, 0), () => ui.key_help())
 }
 
 fn heading(desk: Desk) {
   ui.row(gap: 2, padding: (1, 0), () => {
     ui.label("THE SHORT SACKS", style: accent)
     ui.label("{desk.rank.title}, case {desk.number}", style: faint, width: :fill)
+    left = desk.audit.weighings_left()
+    ui.label("{left.with_noun("weighing", "weighings")} left")
+    ui.label("●".repeat(left) + "○".repeat(desk.audit.weighings.size), style: accent)
   })
 }
 
@@ -27,4 +39,22 @@ fn selection(desk: Desk) {
     ui.styled_text([Run { text: "Selected: ", style: faint }, name], wraps: false, width: :fill)
     ui.label(wording.group_size(desk.books(), desk.filter))
   })
+}
+
+fn advice(desk: Desk) {
+  if not desk.notice.is_empty() { return ui.text(desk.notice, style: accent) }
+  weighings = desk.audit.weighings
+  if desk.find_selection(weighings) is some(at) {
+    return ui.text(notebook.reading(desk, weighings[at]))
+  }
+
+  ui.text(next_step(desk), style: faint)
+}
+
+fn next_step(desk: Desk) -> Text {
+  if desk.audit.weighings.is_empty() {
+    "Tick some names to select a group of sacks, and weigh it. Each number says how many of the selected sacks came through that name."
+  } else {
+    "Pick a group in which your suspects have very different numbers of sacks. A weighing's number selects its group again."
+  }
 }

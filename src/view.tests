@@ -1,4 +1,4 @@
-// These play Apprentice case 1 with no terminal.
+// These play Apprentice case 1 with no terminal. Its source is the River shed.
 import extra/tui { Frame }
 
 const down = "\x1b[B"
@@ -24,4 +24,40 @@ test "ticks select a group, and c clears them" {
 test "the cursor wraps around, and stays on a name in a shorter column" {
   expect screen_after("llk ").contains("Selected: Winter")
   expect screen_after("llkl ").contains("Selected: Green")
+}
+
+test "a weighing is written down, and the clerk says what it means" {
+  honest = screen_after(" w")
+  expect honest.contains("3 weighings left") and honest.contains("all of that is drying")
+  expect honest.contains("2,494  2,394.30    99.70  4.0%   99.70    none")
+  short = screen_after("l w")
+  expect short.contains("2,076  1,990.36    85.64  4.1%   77.83    7.81")
+  expect short.contains("4 to 7 sacks here")
+}
+
+test "an Inspector isn't told how much is drying" {
+  var desk = Desk.new(:inspector, 1)
+  screen = play(edit desk, "w").text()
+  expect screen.contains("668.27") and screen.contains("Take off their drying")
+  expect not screen.contains(wording.exact_kilos(desk.books().drying(desk.filter)))
+}
+
+test "an empty group isn't weighed" {
+  screen = screen_after("l ll w")  // Abbot never used the Red cart.
+  expect screen.contains("nothing to weigh") and screen.contains("4 weighings left")
+  expect not screen_after("l ll wh").contains("nothing to weigh")
+}
+
+test "the same sacks aren't weighed twice, even under other ticks" {
+  screen = screen_after("w j j w")
+  expect screen.contains("in weighing 1") and screen.contains("3 weighings left")
+}
+
+test "a fifth weighing is refused" {
+  expect screen_after("w wj wc wcj w").contains("You have no weighings left")
+}
+
+test "a weighing's number selects its group again" {
+  expect screen_after("l wc1").contains("Selected: Abbot")
+  expect screen_after("l wc2").contains("Selected: The whole depot")
 }

@@ -1,5 +1,6 @@
 // Puts weights and groups into words.
 import ./books { Books, Filter, Weight, kilogram }
+import ./depot { least_theft, most_theft }
 import ./sources { Facet }
 
 // Kilograms with both decimal places, which is every digit that a Weight has.
@@ -29,4 +30,19 @@ pub fn group_size(books: Books, filter: Filter) -> Text {
   sacks = books.group(filter).size
   if sacks == 0 { return "no sacks" }
   "{sacks.with_noun("sack", "sacks")}, booked at {kilos(books.booked(filter))} kg"
+}
+
+// Rounded to the nearest tenth of a percent.
+pub fn percent(part: Weight, whole: Weight) -> Text {
+  require part >= 0, whole > 0
+
+  tenths = (part * 1000 + whole / 2) / whole
+  "{tenths / 10}.{tenths % 10}%"
+}
+
+// How many robbed sacks it would take to cause this shortage.
+pub fn robbed_sacks(shortage: Weight) -> Text {
+  fewest = shortage.ceil_div(most_theft)
+  most = shortage / least_theft
+  if fewest == most { most.with_noun("sack", "sacks") } else { "{fewest} to {most} sacks" }
 }

@@ -8,3 +8,7 @@ test "a group is named in the order of the books, whichever tick came first" {
   expect group_name(small_books(), filter) == "North/River, Red"
   expect group_size(small_books(), filter) == "3 sacks, booked at 150 kg"
 }
+
+expect percent(6_45, 145_00) == "4.4%" and percent(2, 3) == "66.7%"
+expect robbed_sacks(1_99) == "1 sack" and robbed_sacks(2_00) == "1 to 2 sacks"
+expect robbed_sacks(2_01) == "2 sacks" and robbed_sacks(18_40) == "10 to 18 sacks"

@@ -1,0 +1,71 @@
+// The record of the weighings, and what the clerk makes of each.
+import extra/term_ui as ui
+import extra/tui { Style }
+import ./desk { Desk }
+import ./evidence { Weighing }
+import ./styles { bad, faint, good, plain, strong }
+import ./wording { exact_kilos, kilos }
+
+// There's a row for each weighing in the allowance, so the screen doesn't shift as they're spent.
+pub fn show(edit desk: Desk) {
+  weighings = desk.audit.weighings
+  ui.panel("Weighings, in kg", padding: (1, 0), border_style: faint, () => {
+    headings(desk)
+    selected = desk.find_selection(weighings)
+    for at, weighing in weighings { entry(desk, at + 1, weighing, selected == at) }
+    for at in weighings.size..desk.audit.allowance { ui.label("{at + 1}", style: faint) }
+  })
+
+  for at, weighing in weighings {
+    if ui.is_pressed(:char(Char(u8('1' + at)))) { desk.recall(weighing) }
+  }
+}
+
+fn figure(text: Str, width: Size, style: Style = plain) {
+  ui.label(text, style: style, align: :right, width: :fixed(width))
+}
+
+fn headings(desk: Desk) {
+  ui.row(style: faint, () => {
+    ui.label("  Group", width: :fill)
+    figure("Books", 7)
+    figure("Scales", 10)
+    figure("Lost", 9)
+    figure("", 6)
+    if desk.rank.is_drying_worked_out {
+      figure("Drying", 8)
+      figure("Short", 8)
+    }
+  })
+}
+
+fn entry(desk: Desk, number: Int, weighing: Weighing, is_selected: Bool) {
+  books = desk.books()
+  booked = books.booked(weighing.filter)
+  lost = booked - weighing.weight
+  ui.row(style: if is_selected { strong } else { plain }, () => {
+    marker = if is_selected { "▸" } else { " " }
+    ui.label("{number}{marker}{wording.group_name(books, weighing.filter)}", width: :fill)
+    figure(kilos(booked), 7)
+    figure(exact_kilos(weighing.weight), 10)
+    figure(exact_kilos(lost), 9)
+    figure(wording.percent(lost, booked), 6)
+    if desk.rank.is_drying_worked_out {
+      shortage = weighing.shortage(books)
+      figure(exact_kilos(books.drying(weighing.filter)), 8)
+      if shortage == 0 { figure("none", 8, good) } else { figure(exact_kilos(shortage), 8, bad) }
+    }
+  })
+}
+
+pub fn reading(desk: Desk, weighing: Weighing) -> Text {
+  lost = exact_kilos(desk.books().booked(weighing.filter) - weighing.weight)
+  shortage = weighing.shortage(desk.books())
+  if not desk.rank.is_drying_worked_out {
+    "These sacks have lost {lost} kg. Take off their drying. Whatever remains was stolen, at 1 to 2 kg from each of the source's sacks."
+  } else if shortage == 0 {
+    "These sacks have lost {lost} kg, and all of that is drying. Every name that has a sack here is innocent."
+  } else {
+    "These sacks are {exact_kilos(shortage)} kg short after drying. At 1 to 2 kg a sack, the source is a name that has {wording.robbed_sacks(shortage)} here."
+  }
+}
