@@ -5,11 +5,14 @@ import ./cases { CaseNumber, Rank }
 import ./evidence { Weighing }
 import ./sources { Facet, Source }
 
+pub type Dialog = drying_table
+
 pub type Desk {
   pub readonly rank: Rank,
   pub readonly number: CaseNumber,
   pub readonly audit: Audit,
   pub readonly filter: Filter = Filter {},
+  pub dialog: Dialog? = none,
   // Why the last key was refused, if it was.
   pub notice: Text = "",
   // The cursor's place among the names.

@@ -3,6 +3,7 @@ import extra/term_ui as ui
 import extra/tui { Run }
 import ./browser
 import ./desk { Desk }
+import ./dialogs
 import ./notebook
 import ./styles { accent, faint, strong }
 import ./wording
@@ -19,8 +20,10 @@ pub fn show(edit desk: Desk) {
   notebook.show(edit desk)
   ui.column(height: :fixed(2), padding: (1, 0), () => advice(desk))
   if ui.is_pressed(:char('w'), help: "weigh") { desk.weigh() }
+  if ui.is_pressed(:char('d'), help: "drying") { desk.dialog = :drying_table }
   if ui.is_pressed(:char('q'), help: "quit") { ui.quit() }
   ui.row(padding: (1, 0), () => ui.key_help())
+  if desk.dialog is some(dialog) { dialogs.show(edit desk, dialog) }
 }
 
 fn heading(desk: Desk) {

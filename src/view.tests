@@ -61,3 +61,22 @@ test "a weighing's number selects its group again" {
   expect screen_after("l wc1").contains("Selected: Abbot")
   expect screen_after("l wc2").contains("Selected: The whole depot")
 }
+
+test "the drying table works out the selected sacks, for free" {
+  screen = screen_after(" d")
+  expect screen.contains("Spring   10 months      6%") and screen.contains("99.70")
+  expect screen.contains("4 weighings left")
+  expect screen_after(" wd").contains("these sacks had lost 99.70 kg")
+}
+
+test "an Inspector's drying table has only the rates and the booked weights" {
+  var desk = Desk.new(:inspector, 1)
+  screen = play(edit desk, "d").text()
+  expect screen.contains("6%") and not screen.contains("Drying kg")
+  expect not screen.contains(wording.exact_kilos(desk.books().drying(desk.filter)))
+}
+
+test "keys don't reach the desk while the drying table is open" {
+  screen = screen_after("dw {each("d", "\r", "\x1b")}j ")
+  expect screen.contains("4 weighings left") and screen.contains("Selected: River ")
+}
