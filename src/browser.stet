@@ -2,11 +2,32 @@
 import extra/term_ui as ui
 import extra/tui { Style }
 import ./desk { Desk }
+import ./receipts
 import ./sources { Facet, Source }
 import ./styles { faint, plain, strong }
 
 pub fn show(edit desk: Desk) {
-  ui.panel("The books", height: :fill, padding: (1, 0), border_style: faint, () => names(edit desk))
+  title = if not desk.is_at_receipts {
+    "The books"
+  } else if desk.filter.scope is :depot {
+    "The books › stacks"
+  } else {
+    "The books › stacks › sacks"
+  }
+
+  ui.panel(title, height: :fill, padding: (1, 0), border_style: faint, () => {
+    if desk.is_at_receipts { receipts.show(edit desk) } else { names(edit desk) }
+  })
+
+  if ui.is_pressed(:tab, help: if desk.is_at_receipts { "names" } else { "stacks" }) {
+    desk.turn_page()
+  }
+
+  if ui.is_pressed(:escape, help: if desk.is_at_receipts { "back" } else { "" }) {
+    desk.drill_out()
+  }
+
+  if ui.is_pressed(:char('c'), help: "clear") { desk.clear_ticks() }
 }
 
 fn names(edit desk: Desk) {
@@ -25,7 +46,7 @@ fn names(edit desk: Desk) {
   if ui.is_pressed(:up) or ui.is_pressed(:char('k')) { desk.move_cursor(0, -1) }
   if ui.is_pressed(:down) or ui.is_pressed(:char('j')) { desk.move_cursor(0, 1) }
   if ui.is_pressed(:char(' '), help: "tick") { desk.toggle_tick() }
-  if ui.is_pressed(:char('c'), help: "clear") { desk.clear_ticks() }
+  if ui.is_pressed(:enter) { desk.turn_page() }
 }
 
 // The number is how many of the selected sacks came through this name.
@@ -36,7 +57,7 @@ fn name_row(desk: Desk, name: Source) {
   shown_count: Text = if count == 0 { "·" } else { "{count}" }
   style = Style {
     ..if is_ticked { strong } else { plain },
-    color: if name is :season(season) { styles.season_color(season) } else { :usual },
+    color: styles.name_color(name),
     reverse: name == desk.name_at_cursor(),
   }
 

@@ -15,6 +15,10 @@ pub type Desk {
   pub dialog: Dialog? = none,
   // Why the last key was refused, if it was.
   pub notice: Text = "",
+  // Whether the books are open at the receipts, and not at the names.
+  pub readonly is_at_receipts: Bool = false,
+  // The cursor's place among the stacks, or among the sacks of one stack.
+  pub receipt_row: Size = 0,
   // The cursor's place among the names.
   column: Size = 0,
   row: Size = 0,
@@ -43,12 +47,54 @@ pub fn Desk.toggle_tick(edit self) {
   claim @audit == old @audit
 
   @filter.toggle(@name_at_cursor())
+  @filter.scope = :depot
+  @receipt_row = 0
 }
 
 pub fn Desk.clear_ticks(edit self) {
   claim @audit == old @audit
 
   @filter = Filter {}
+  @receipt_row = 0
+}
+
+pub fn Desk.turn_page(edit self) {
+  claim @audit == old @audit
+
+  @is_at_receipts = not @is_at_receipts
+}
+
+// Narrows the group to the stack or the sack at the cursor.
+pub fn Desk.drill_in(edit self) {
+  claim @audit == old @audit
+
+  if @filter.scope is :depot {
+    stack = @books().stacks(@filter).get(@receipt_row) else return
+    @filter.scope = :stack(stack.receipt.stack)
+  } else {
+    sack = @books().group(@filter).get(@receipt_row) else return
+    @filter.scope = :sack(sack.receipt.stack, sack.number)
+  }
+
+  @receipt_row = 0
+}
+
+// Widens the group by one level, and leaves the cursor on what was open.
+pub fn Desk.drill_out(edit self) {
+  claim @audit == old @audit
+
+  match @filter.scope {
+    :depot => @is_at_receipts = false
+    :stack(number) => {
+      @filter.scope = :depot
+      row = @books().stacks(@filter).find_where(stack => stack.receipt.stack == number)
+      @receipt_row = row else panic("an open stack is one that the ticks select")
+    }
+    :sack(stack, number) => {
+      @filter.scope = :stack(stack)
+      @receipt_row = number - 1
+    }
+  }
 }
 
 // Where the selected sacks are among these weighings, by whatever ticks they were selected then.
@@ -78,4 +124,5 @@ pub fn Desk.recall(edit self, weighing: Weighing) {
   claim @audit == old @audit
 
   @filter = weighing.filter
+  @receipt_row = 0
 }

@@ -1,6 +1,6 @@
 // The look of the game. Nothing is told by color alone.
 import extra/tui { Color, Style }
-import ./sources { Season }
+import ./sources { Season, Source }
 
 pub const plain = Style {}
 pub const faint = Style { dim: true }
@@ -14,4 +14,8 @@ pub table season_color(season: Season) -> Color {
   :summer => :yellow
   :autumn => :magenta
   :winter => :cyan
+}
+
+pub fn name_color(name: Source) -> Color {
+  if name is :season(season) { season_color(season) } else { :usual }
 }

@@ -80,3 +80,23 @@ test "keys don't reach the desk while the drying table is open" {
   screen = screen_after("dw {each("d", "\r", "\x1b")}j ")
   expect screen.contains("4 weighings left") and screen.contains("Selected: River ")
 }
+
+test "Enter drills down to a stack and a sack, and Escape comes back up" {
+  to_stack = "j \t{each(down, "j")}\r"
+  expect screen_after(to_stack).contains("Selected: Stack 8 ")
+  expect screen_after("{to_stack}j\r").contains("Selected: Stack 8, sack 2 ")
+  expect screen_after("{to_stack}j\r\x1b\r").contains("Selected: Stack 8, sack 2 ")
+  expect screen_after("{to_stack}\x1b\r").contains("Selected: Stack 8 ")
+  expect screen_after("{to_stack}\x1b").contains("Selected: River ")
+}
+
+test "a single sack can be weighed" {
+  screen = screen_after("j \t\r\rw")
+  expect screen.contains("1▸Stack 7, sack 1") and screen.contains("has 1 sack here")
+}
+
+test "a tick closes the open stack" { expect screen_after("\t\r\tj ").contains("Selected: River ") }
+
+test "there's nothing to open in an empty group" {
+  expect screen_after("l ll \t\r").contains("No receipt matches")
+}
