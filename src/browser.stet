@@ -4,7 +4,7 @@ import extra/tui { Style }
 import ./desk { Desk }
 import ./receipts
 import ./sources { Facet, Source }
-import ./styles { faint, plain, strong }
+import ./styles { faint }
 
 pub fn show(edit desk: Desk) {
   title = if not desk.is_at_receipts {
@@ -31,12 +31,13 @@ pub fn show(edit desk: Desk) {
 }
 
 fn names(edit desk: Desk) {
+  struck = desk.struck_names()
   ui.row(
     gap: 3,
     () => for facet in Facet.all {
       ui.column(width: :fixed(16), () => {
         ui.label("{facet.heading.pad_end(11)}sacks", style: faint)
-        for name in desk.books().suspects_in(facet) { name_row(desk, name) }
+        for name in desk.books().suspects_in(facet) { name_row(desk, name, struck.has(name)) }
       })
     },
   )
@@ -46,20 +47,23 @@ fn names(edit desk: Desk) {
   if ui.is_pressed(:up) or ui.is_pressed(:char('k')) { desk.move_cursor(0, -1) }
   if ui.is_pressed(:down) or ui.is_pressed(:char('j')) { desk.move_cursor(0, 1) }
   if ui.is_pressed(:char(' '), help: "tick") { desk.toggle_tick() }
+  if ui.is_pressed(:char('x')) { desk.toggle_strike() }
   if ui.is_pressed(:enter) { desk.turn_page() }
 }
 
 // The number is how many of the selected sacks came through this name.
-fn name_row(desk: Desk, name: Source) {
+fn name_row(desk: Desk, name: Source, is_struck: Bool) {
   is_ticked = desk.filter.ticked.has(name)
   box = if is_ticked { "[■]" } else { "[ ]" }
   count = desk.books().count(desk.filter, name)
   shown_count: Text = if count == 0 { "·" } else { "{count}" }
   style = Style {
-    ..if is_ticked { strong } else { plain },
-    color: styles.name_color(name),
+    color: if is_struck { :usual } else { styles.name_color(name) },
+    bold: is_ticked and not is_struck,
+    dim: is_struck,
     reverse: name == desk.name_at_cursor(),
   }
 
-  ui.label("{box} {name.title().pad_end(8)}{shown_count.pad_start(4)}", style: style)
+  mark = if is_struck { "×" } else { " " }
+  ui.label("{box}{mark}{name.title().pad_end(8)}{shown_count.pad_start(4)}", style: style)
 }

@@ -2,7 +2,7 @@
 import ./audit { Audit }
 import ./books { Books, Filter }
 import ./cases { CaseNumber, Rank }
-import ./evidence { Weighing }
+import ./evidence { Weighing, suspects_left }
 import ./sources { Facet, Source }
 
 pub type Dialog = drying_table
@@ -15,6 +15,8 @@ pub type Desk {
   pub dialog: Dialog? = none,
   // Why the last key was refused, if it was.
   pub notice: Text = "",
+  // The names that the player has struck out by hand.
+  pencilled: List<Source> = [],
   // Whether the books are open at the receipts, and not at the names.
   pub readonly is_at_receipts: Bool = false,
   // The cursor's place among the stacks, or among the sacks of one stack.
@@ -125,4 +127,24 @@ pub fn Desk.recall(edit self, weighing: Weighing) {
 
   @filter = weighing.filter
   @receipt_row = 0
+}
+
+// The clerk strikes out every name that the weighings clear. Without a clerk, the player does it.
+pub fn Desk.struck_names(self) -> List<Source> {
+  if not @rank.are_names_struck { return @pencilled }
+  left = suspects_left(@books(), @audit.weighings)
+  @books().suspects.filter(name => not left.has(name))
+}
+
+pub fn Desk.toggle_strike(edit self) {
+  claim @audit == old @audit
+
+  name = @name_at_cursor()
+  if @rank.are_names_struck {
+    @notice = "The clerk is striking out the names for you."
+  } else if @pencilled.find(name) is some(at) {
+    _ = @pencilled.remove(at)
+  } else {
+    @pencilled.push(name)
+  }
 }

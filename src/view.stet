@@ -57,7 +57,9 @@ fn advice(desk: Desk) {
 fn next_step(desk: Desk) -> Text {
   if desk.audit.weighings.is_empty() {
     "Tick some names to select a group of sacks, and weigh it. Each number says how many of the selected sacks came through that name."
+  } else if desk.rank.are_names_struck {
+    "Pick a group in which the names that aren't struck out have very different numbers of sacks. A weighing's number selects its group again."
   } else {
-    "Pick a group in which your suspects have very different numbers of sacks. A weighing's number selects its group again."
+    "Press x to strike out a name that you've cleared. A weighing's number selects its group again."
   }
 }

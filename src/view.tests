@@ -100,3 +100,17 @@ test "a tick closes the open stack" { expect screen_after("\t\r\tj ").contains("
 test "there's nothing to open in an empty group" {
   expect screen_after("l ll \t\r").contains("No receipt matches")
 }
+
+test "the clerk strikes out the names that a weighing clears" {
+  expect not screen_after("").contains("×")
+  screen = screen_after(" w")
+  expect screen.count("×") == 11 and screen.contains("] River") and screen.contains("] Mill")
+  expect screen_after("x").contains("The clerk is striking")
+}
+
+test "at the higher ranks, only the player strikes out names" {
+  var desk = Desk.new(each(:auditor, :inspector), 1)
+  expect not play(edit desk, " w").text().contains("×")
+  expect play(edit desk, "x").text().contains("×North")
+  expect not play(edit desk, "x").text().contains("×")
+}
