@@ -47,6 +47,10 @@ fn names(edit desk: Desk) {
   if ui.is_pressed(:up) or ui.is_pressed(:char('k')) { desk.move_cursor(0, -1) }
   if ui.is_pressed(:down) or ui.is_pressed(:char('j')) { desk.move_cursor(0, 1) }
   if ui.is_pressed(:char(' '), help: "tick") { desk.toggle_tick() }
+  if not desk.is_closed() and ui.is_pressed(:char('a'), help: "accuse") {
+    desk.dialog = :accusing(desk.name_at_cursor())
+  }
+
   if ui.is_pressed(:char('x')) { desk.toggle_strike() }
   if ui.is_pressed(:enter) { desk.turn_page() }
 }

@@ -5,7 +5,7 @@ import ./cases { CaseNumber, Rank }
 import ./evidence { Weighing, suspects_left }
 import ./sources { Facet, Source }
 
-pub type Dialog = drying_table
+pub type Dialog = drying_table | accusing(Source) | verdict
 
 pub type Desk {
   pub readonly rank: Rank,
@@ -15,6 +15,8 @@ pub type Desk {
   pub dialog: Dialog? = none,
   // Why the last key was refused, if it was.
   pub notice: Text = "",
+  // Whether the notebook has the model solution, which it only can once the case is closed.
+  pub readonly is_showing_solution: Bool = false,
   // The names that the player has struck out by hand.
   pencilled: List<Source> = [],
   // Whether the books are open at the receipts, and not at the names.
@@ -31,6 +33,25 @@ pub fn Desk.new(rank: Rank, number: CaseNumber) -> Desk {
 }
 
 pub fn Desk.books(self) -> read Books { @audit.books() }
+
+pub fn Desk.is_closed(self) -> Bool { @audit.accused is not none }
+
+// Once the case is closed, there's a clerk at every rank.
+pub fn Desk.is_drying_worked_out(self) -> Bool { @rank.is_drying_worked_out or @is_closed() }
+
+pub fn Desk.are_names_struck(self) -> Bool { @rank.are_names_struck or @is_closed() }
+
+// The weighings in the notebook. The model solution stops as soon as one suspect is left.
+pub fn Desk.weighings(self) -> List<Weighing> {
+  if not @is_showing_solution { return @audit.weighings }
+  verdict = @audit.verdict() else panic("the solution is only shown for a closed case")
+  var steps = List<Weighing>()
+  for step in verdict.solution {
+    if suspects_left(@books(), steps).size > 1 { steps.push(step) }
+  }
+
+  steps
+}
 
 fn Desk.names_in_column(self) -> List<Source> { @books().suspects_in(Facet.all[@column]) }
 
@@ -99,17 +120,17 @@ pub fn Desk.drill_out(edit self) {
   }
 }
 
-// Where the selected sacks are among these weighings, by whatever ticks they were selected then.
-pub fn Desk.find_selection(self, weighings: [Weighing]) -> Size? {
+// Where the selected sacks are in the notebook, by whatever ticks they were selected then.
+pub fn Desk.find_selection(self) -> Size? {
   group = @books().group(@filter)
-  weighings.find_where(weighing => @books().group(weighing.filter) == group)
+  @weighings().find_where(weighing => @books().group(weighing.filter) == group)
 }
 
 // A weighing that could tell the player nothing is refused, so that a slip doesn't cost one.
 pub fn Desk.weigh(edit self) {
   if @books().group(@filter).is_empty() {
     @notice = "Those ticks select no sacks, so there's nothing to weigh."
-  } else if @find_selection(@audit.weighings) is some(at) {
+  } else if not @is_closed() and @find_selection() is some(at) {
     @notice = "You weighed exactly these sacks in weighing {at + 1}, and they haven't changed."
   } else {
     @audit.weigh(@filter) catch refusal {
@@ -131,8 +152,8 @@ pub fn Desk.recall(edit self, weighing: Weighing) {
 
 // The clerk strikes out every name that the weighings clear. Without a clerk, the player does it.
 pub fn Desk.struck_names(self) -> List<Source> {
-  if not @rank.are_names_struck { return @pencilled }
-  left = suspects_left(@books(), @audit.weighings)
+  if not @are_names_struck() { return @pencilled }
+  left = suspects_left(@books(), @weighings())
   @books().suspects.filter(name => not left.has(name))
 }
 
@@ -140,11 +161,25 @@ pub fn Desk.toggle_strike(edit self) {
   claim @audit == old @audit
 
   name = @name_at_cursor()
-  if @rank.are_names_struck {
+  if @are_names_struck() {
     @notice = "The clerk is striking out the names for you."
   } else if @pencilled.find(name) is some(at) {
     _ = @pencilled.remove(at)
   } else {
     @pencilled.push(name)
   }
+}
+
+pub fn Desk.accuse(edit self, suspect: Source) {
+  claim @audit.weighings == old @audit.weighings
+
+  @audit.accuse(suspect)
+  @dialog = :verdict
+}
+
+pub fn Desk.toggle_solution(edit self) {
+  claim @audit == old @audit
+
+  @is_showing_solution = @is_closed() and not @is_showing_solution
+  if @weighings().first() is some(first) { @recall(first) }
 }

@@ -2,13 +2,22 @@
 import extra/term_ui as ui
 import ./desk { Desk, Dialog }
 import ./drying
+import ./ending
+import ./wording
 
 pub fn show(edit desk: Desk, dialog: Dialog) {
-  is_closed = match dialog {
-    :drying_table => page("The drying table", 'd', () => drying.show(desk))
+  match dialog {
+    :drying_table => if page("The drying table", 'd', () => drying.show(desk)) {
+      desk.dialog = none
+    }
+    :accusing(suspect) => {
+      question = "Do you accuse {wording.full_name(suspect)}? You only get one accusation."
+      if ask("Your report", question) is some(is_sure) {
+        if is_sure { desk.accuse(suspect) } else { desk.dialog = none }
+      }
+    }
+    :verdict => if page("The verdict", ' ', () => ending.show(desk.audit)) { desk.dialog = none }
   }
-
-  if is_closed { desk.dialog = none }
 }
 
 fn box(title: Str, contents: fn()) {
@@ -18,7 +27,7 @@ fn box(title: Str, contents: fn()) {
   })
 }
 
-// Shows something to read, and returns true when it's closed. The key that opened it closes it too.
+// Shows something to read, and returns true when it's closed. `key` closes it too.
 fn page(title: Str, key: Char, contents: fn()) -> Bool {
   var is_closed = false
   box(title, () => {
@@ -28,4 +37,16 @@ fn page(title: Str, key: Char, contents: fn()) -> Bool {
   })
 
   is_closed
+}
+
+// Returns none until the player answers.
+fn ask(title: Str, question: Str) -> Bool? {
+  var answer: Bool? = none
+  box(title, () => {
+    ui.text(question)
+    if ui.is_pressed(:char('y'), help: "yes") { answer = true }
+    if ui.is_pressed(:char('n'), help: "no") or ui.is_pressed(:escape) { answer = false }
+  })
+
+  answer
 }

@@ -29,14 +29,14 @@ pub fn show(desk: Desk) {
   line(desk, "In all", "", "", kilos(booked), exact_kilos(desk.books().drying(desk.filter)), strong)
 
   // The table may cover the notebook, so it repeats the figure that the drying is to be taken from.
-  if desk.find_selection(desk.audit.weighings) is some(at) {
-    lost: Weight = booked - desk.audit.weighings[at].weight
+  if desk.find_selection() is some(at) {
+    lost: Weight = booked - desk.weighings()[at].weight
     ui.text("\nOn the scales, these sacks had lost {exact_kilos(lost)} kg.")
   }
 }
 
 fn line(desk: Desk, season: Str, age: Str, rate: Str, booked: Str, drying: Str, style: Style) {
-  worked_out = if desk.rank.is_drying_worked_out { drying } else { "" }
+  worked_out = if desk.is_drying_worked_out() { drying } else { "" }
   table_part = "{season.pad_end(8)}{age.pad_start(10)}{rate.pad_start(8)}"
   ui.label("{table_part}{booked.pad_start(16)}{worked_out.pad_start(13)}", style: style)
 }

@@ -8,10 +8,11 @@ import ./wording { exact_kilos, kilos }
 
 // There's a row for each weighing in the allowance, so the screen doesn't shift as they're spent.
 pub fn show(edit desk: Desk) {
-  weighings = desk.audit.weighings
-  ui.panel("Weighings, in kg", padding: (1, 0), border_style: faint, () => {
+  weighings = desk.weighings()
+  title = if desk.is_showing_solution { "A model solution, in kg" } else { "Your weighings, in kg" }
+  ui.panel(title, padding: (1, 0), border_style: faint, () => {
     headings(desk)
-    selected = desk.find_selection(weighings)
+    selected = desk.find_selection()
     for at, weighing in weighings { entry(desk, at + 1, weighing, selected == at) }
     for at in weighings.size..desk.audit.allowance { ui.label("{at + 1}", style: faint) }
   })
@@ -32,7 +33,7 @@ fn headings(desk: Desk) {
     figure("Scales", 10)
     figure("Lost", 9)
     figure("", 6)
-    if desk.rank.is_drying_worked_out {
+    if desk.is_drying_worked_out() {
       figure("Drying", 8)
       figure("Short", 8)
     }
@@ -50,7 +51,7 @@ fn entry(desk: Desk, number: Int, weighing: Weighing, is_selected: Bool) {
     figure(exact_kilos(weighing.weight), 10)
     figure(exact_kilos(lost), 9)
     figure(wording.percent(lost, booked), 6)
-    if desk.rank.is_drying_worked_out {
+    if desk.is_drying_worked_out() {
       shortage = weighing.shortage(books)
       figure(exact_kilos(books.drying(weighing.filter)), 8)
       if shortage == 0 { figure("none", 8, good) } else { figure(exact_kilos(shortage), 8, bad) }
@@ -61,7 +62,7 @@ fn entry(desk: Desk, number: Int, weighing: Weighing, is_selected: Bool) {
 pub fn reading(desk: Desk, weighing: Weighing) -> Text {
   lost = exact_kilos(desk.books().booked(weighing.filter) - weighing.weight)
   shortage = weighing.shortage(desk.books())
-  if not desk.rank.is_drying_worked_out {
+  if not desk.is_drying_worked_out() {
     "These sacks have lost {lost} kg. Take off their drying. Whatever remains was stolen, at 1 to 2 kg from each of the source's sacks."
   } else if shortage == 0 {
     "These sacks have lost {lost} kg, and all of that is drying. Every name that has a sack here is innocent."

@@ -5,7 +5,7 @@ import ./browser
 import ./desk { Desk }
 import ./dialogs
 import ./notebook
-import ./styles { accent, faint, strong }
+import ./styles { accent, bad, faint, good, strong }
 import ./wording
 
 pub fn show(edit desk: Desk) {
@@ -19,7 +19,8 @@ pub fn show(edit desk: Desk) {
   selection(desk)
   notebook.show(edit desk)
   ui.column(height: :fixed(2), padding: (1, 0), () => advice(desk))
-  if ui.is_pressed(:char('w'), help: "weigh") { desk.weigh() }
+  if ui.is_pressed(:char('w'), help: if desk.is_closed() { "" } else { "weigh" }) { desk.weigh() }
+  if desk.is_closed() and ui.is_pressed(:char('s'), help: "solution") { desk.toggle_solution() }
   if ui.is_pressed(:char('d'), help: "drying") { desk.dialog = :drying_table }
   if ui.is_pressed(:char('q'), help: "quit") { ui.quit() }
   ui.row(padding: (1, 0), () => ui.key_help())
@@ -31,7 +32,15 @@ fn heading(desk: Desk) {
     ui.label("THE SHORT SACKS", style: accent)
     ui.label("{desk.rank.title}, case {desk.number}", style: faint, width: :fill)
     left = desk.audit.weighings_left()
-    ui.label("{left.with_noun("weighing", "weighings")} left")
+    if desk.audit.verdict() is some(verdict) {
+      ui.label(
+        "It was {wording.full_name(verdict.culprit)}",
+        style: if verdict.is_won { good } else { bad },
+      )
+    } else {
+      ui.label("{left.with_noun("weighing", "weighings")} left")
+    }
+
     ui.label("●".repeat(left) + "○".repeat(desk.audit.weighings.size), style: accent)
   })
 }
@@ -46,16 +55,18 @@ fn selection(desk: Desk) {
 
 fn advice(desk: Desk) {
   if not desk.notice.is_empty() { return ui.text(desk.notice, style: accent) }
-  weighings = desk.audit.weighings
-  if desk.find_selection(weighings) is some(at) {
-    return ui.text(notebook.reading(desk, weighings[at]))
-  }
+  weighings = desk.weighings()
+  if desk.find_selection() is some(at) { return ui.text(notebook.reading(desk, weighings[at])) }
 
   ui.text(next_step(desk), style: faint)
 }
 
 fn next_step(desk: Desk) -> Text {
-  if desk.audit.weighings.is_empty() {
+  if desk.is_closed() {
+    "The case is closed. Press s to switch between your weighings and a model solution, and a weighing's number to see its group."
+  } else if desk.audit.weighings_left() == 0 {
+    "That was your last weighing. Read the books for as long as you like, and then put the cursor on a name and press a to accuse it."
+  } else if desk.audit.weighings.is_empty() {
     "Tick some names to select a group of sacks, and weigh it. Each number says how many of the selected sacks came through that name."
   } else if desk.rank.are_names_struck {
     "Pick a group in which the names that aren't struck out have very different numbers of sacks. A weighing's number selects its group again."

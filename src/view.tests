@@ -114,3 +114,35 @@ test "at the higher ranks, only the player strikes out names" {
   expect play(edit desk, "x").text().contains("×North")
   expect not play(edit desk, "x").text().contains("×")
 }
+
+test "the verdict tells a proof from a guess" {
+  expect screen_after("jay").contains("You're right. It was the River shed.")
+  expect screen_after("jay").contains("★☆☆  A lucky guess: your weighings left 13 suspects.")
+  expect screen_after(" wcj way").contains("★★★  Proved beyond doubt, with 2 weighings to spare.")
+  expect screen_after("w wcjj wck way").contains("★★☆  Proved beyond doubt")
+}
+
+test "the verdict explains a wrong accusation" {
+  expect screen_after("lay").contains("You've wronged Farmer Abbot. It was the River shed.")
+  expect screen_after(" wjjay").contains("An unlucky guess: your weighings left 2 suspects.")
+  expect screen_after(" way").contains("Your own weighing 1 had cleared the North shed.")
+}
+
+test "an accusation can be taken back before it's confirmed" {
+  screen = screen_after("a{each("n", "\x1b")}w")
+  expect screen.contains("3 weighings left") and not screen.contains("It was")
+}
+
+test "a closed case allows no more weighings or accusations" {
+  expect screen_after("ay\rw").contains("The case is closed.")
+  expect not screen_after("ay\rjay").contains("You're right")
+}
+
+test "the model solution is shown only once the case is closed" {
+  expect screen_after("s") == screen_after("")
+  solved = screen_after("ay\rs")
+  expect solved.contains("A model solution")
+    and solved.count("×") == 12
+    and solved.contains("] River")
+  expect screen_after("ay\rss").contains("Your weighings")
+}

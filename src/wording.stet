@@ -1,7 +1,7 @@
 // Puts weights and groups into words.
 import ./books { Books, Filter, Weight, kilogram }
 import ./depot { least_theft, most_theft }
-import ./sources { Facet }
+import ./sources { Facet, Source }
 
 // Kilograms with both decimal places, which is every digit that a Weight has.
 pub fn exact_kilos(weight: Weight) -> Text {
@@ -45,4 +45,13 @@ pub fn robbed_sacks(shortage: Weight) -> Text {
   fewest = shortage.ceil_div(most_theft)
   most = shortage / least_theft
   if fewest == most { most.with_noun("sack", "sacks") } else { "{fewest} to {most} sacks" }
+}
+
+pub fn full_name(source: Source) -> Text {
+  match source {
+    :shed(shed) => "the {shed.title} shed"
+    :supplier(supplier) => "Farmer {supplier.title}"
+    :season(season) => "the {season.title} tallyman"
+    :cart(cart) => "the {cart.title} cart"
+  }
 }
