@@ -23,9 +23,7 @@ pub fn show(edit desk: Desk) {
     desk.turn_page()
   }
 
-  if ui.is_pressed(:escape, help: if desk.is_at_receipts { "back" } else { "" }) {
-    desk.drill_out()
-  }
+  if ui.is_pressed(:escape, help: if desk.is_at_receipts { "up" } else { "" }) { desk.drill_out() }
 
   if ui.is_pressed(:char('c'), help: "clear") { desk.clear_ticks() }
 }

@@ -5,7 +5,7 @@ import ./cases { CaseNumber, Rank }
 import ./evidence { Weighing, suspects_left }
 import ./sources { Facet, Source }
 
-pub type Dialog = drying_table | accusing(Source) | verdict
+pub type Dialog = rules | drying_table | accusing(Source) | verdict | leaving
 
 pub type Desk {
   pub readonly rank: Rank,

@@ -3,10 +3,13 @@ import extra/term_ui as ui
 import ./desk { Desk, Dialog }
 import ./drying
 import ./ending
+import ./rules
 import ./wording
 
-pub fn show(edit desk: Desk, dialog: Dialog) {
+// Returns true if the player gives up the case.
+pub fn show(edit desk: Desk, dialog: Dialog) -> Bool {
   match dialog {
+    :rules => if page("How to play", '?', () => rules.show()) { desk.dialog = none }
     :drying_table => if page("The drying table", 'd', () => drying.show(desk)) {
       desk.dialog = none
     }
@@ -17,7 +20,13 @@ pub fn show(edit desk: Desk, dialog: Dialog) {
       }
     }
     :verdict => if page("The verdict", ' ', () => ending.show(desk.audit)) { desk.dialog = none }
+    :leaving => if ask("Leave", "Give up this case? It isn't saved.") is some(is_sure) {
+      desk.dialog = none
+      return is_sure
+    }
   }
+
+  false
 }
 
 fn box(title: Str, contents: fn()) {

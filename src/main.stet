@@ -6,14 +6,13 @@ import io
 import screen_io { ScreenIo }
 import terminal
 import extra/term_ui as ui
+import ./app { App }
 import ./cases { CaseNumber, Rank }
-import ./desk { Desk }
-import ./view
 
 // Find the source of a grain depot's short sacks, with only a few weighings.
 data Options {
-  rank: Rank = :apprentice,  // how hard the case is
-  number: CaseNumber?,       // play this case, and not a random one
+  rank: Rank?,          // start a case at this rank
+  number: CaseNumber?,  // start this case, and not a random one
 }
 
 Options is cli.Cli { rank as "--rank", number as "--case N" }
@@ -22,11 +21,11 @@ Options is cli.Cli { rank as "--rank", number as "--case N" }
 const time_to_stop = 5s
 
 // Takes over the terminal, runs the view until it ends, and then puts the terminal back.
-fn run_on_screen(edit desk: Desk) -> ui.Ending {
+fn run_on_screen(edit game: App) -> ui.Ending {
   screen_options = ui.Options { uses_mouse: false, uses_alt: false }
   (ending, received) = terminal.full_screen(time_to_stop, screen => with ScreenIo = screen.io() {
-    ui.run(edit desk, screen_options, (edit draft, edit provider) => with ui.View = edit provider {
-      view.show(edit draft)
+    ui.run(edit game, screen_options, (edit draft, edit provider) => with ui.View = edit provider {
+      app.show(edit draft)
     })
   })
 
@@ -37,8 +36,12 @@ fn run_on_screen(edit desk: Desk) -> ui.Ending {
 
 fn main() -> u8 {
   options = cli.read<Options>("short-sacks") catch e { return cli.report(e) }
-  var desk = Desk.new(options.rank, options.number else cases.random_number())
-  ending = run_on_screen(edit desk) catch e {
+  var game = App.new()
+  if options.rank is not none or options.number is not none {
+    game.start_case(options.rank else :apprentice, options.number)
+  }
+
+  ending = run_on_screen(edit game) catch e {
     return io.report(1, "short-sacks: can't use the terminal: {e}")
   }
 

@@ -13,8 +13,8 @@ with Env = FakeEnv.new(),
 test "q quits, and the terminal is put back" {
   // If the q were lost, the program would rightly keep running.
   run_as_written()
-  Stdin.after(1s, " ")
-  Stdin.after(2s, "q")
+  Stdin.after(1s, "\r")
+  Stdin.after(2s, "qyq")
   expect main() == 0 and Terminal.mode is :normal
   expect Stdout.out.contains("North")
 }
@@ -35,4 +35,25 @@ test "the terminal is put back after SIGTERM" {
 test "it says so if there's no terminal" {
   Terminal.attached = false
   expect main() == 1 and Log.lines.any(line => line.contains("can't use the terminal"))
+}
+
+test "the options go straight to a case" {
+  run_as_written()
+  Env.arguments = ["--rank", "inspector", "--case", "12"]
+  Stdin.after(1s, "qyq")
+  expect main() == 0 and Stdout.out.contains("Inspector, case 12")
+}
+
+test "a case or a rank that doesn't exist is refused" {
+  run_as_written()
+  Env.arguments = [each("--case", "--rank"), each("0", "-3", "x", "99999999999999999999")]
+  expect main() == 2
+}
+
+test "a case is won from start to finish" {
+  run_as_written()
+  Env.arguments = ["--case", "1"]
+  Stdin.after(1s, " wcj way")
+  Stdin.after(2s, "\rqq")
+  expect main() == 0 and Stdout.out.contains("You're right. It was the River shed.")
 }

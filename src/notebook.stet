@@ -4,7 +4,7 @@ import extra/tui { Style }
 import ./desk { Desk }
 import ./evidence { Weighing }
 import ./styles { bad, faint, good, plain, strong }
-import ./wording { exact_kilos, kilos }
+import ./wording { exact_kilos, kilos, theft_range }
 
 // There's a row for each weighing in the allowance, so the screen doesn't shift as they're spent.
 pub fn show(edit desk: Desk) {
@@ -63,10 +63,10 @@ pub fn reading(desk: Desk, weighing: Weighing) -> Text {
   lost = exact_kilos(desk.books().booked(weighing.filter) - weighing.weight)
   shortage = weighing.shortage(desk.books())
   if not desk.is_drying_worked_out() {
-    "These sacks have lost {lost} kg. Take off their drying. Whatever remains was stolen, at 1 to 2 kg from each of the source's sacks."
+    "These sacks have lost {lost} kg. Take off their drying. Whatever remains was stolen, at {theft_range()} from each of the source's sacks."
   } else if shortage == 0 {
     "These sacks have lost {lost} kg, and all of that is drying. Every name that has a sack here is innocent."
   } else {
-    "These sacks are {exact_kilos(shortage)} kg short after drying. At 1 to 2 kg a sack, the source is a name that has {wording.robbed_sacks(shortage)} here."
+    "These sacks are {exact_kilos(shortage)} kg short after drying. At {theft_range()} a sack, the source is a name that has {wording.robbed_sacks(shortage)} here."
   }
 }

@@ -8,7 +8,9 @@ import ./notebook
 import ./styles { accent, bad, faint, good, strong }
 import ./wording
 
-pub fn show(edit desk: Desk) {
+pub type Request = stay | next_case | leave
+
+pub fn show(edit desk: Desk) -> Request {
   ui.intercept_keys(_ => {
     desk.notice.clear()
     false
@@ -19,12 +21,30 @@ pub fn show(edit desk: Desk) {
   selection(desk)
   notebook.show(edit desk)
   ui.column(height: :fixed(2), padding: (1, 0), () => advice(desk))
-  if ui.is_pressed(:char('w'), help: if desk.is_closed() { "" } else { "weigh" }) { desk.weigh() }
-  if desk.is_closed() and ui.is_pressed(:char('s'), help: "solution") { desk.toggle_solution() }
-  if ui.is_pressed(:char('d'), help: "drying") { desk.dialog = :drying_table }
-  if ui.is_pressed(:char('q'), help: "quit") { ui.quit() }
+  var request = shortcuts(edit desk)
   ui.row(padding: (1, 0), () => ui.key_help())
-  if desk.dialog is some(dialog) { dialogs.show(edit desk, dialog) }
+  if desk.dialog is some(dialog) and dialogs.show(edit desk, dialog) { request = :leave }
+  request
+}
+
+fn shortcuts(edit desk: Desk) -> Request {
+  var request = Request.stay
+  if ui.is_pressed(:char('w'), help: if desk.is_closed() { "" } else { "weigh" }) { desk.weigh() }
+  if desk.is_closed() {
+    if ui.is_pressed(:char('s'), help: "solution") { desk.toggle_solution() }
+    if ui.is_pressed(:char('n'), help: "new case") { request = :next_case }
+  }
+
+  if ui.is_pressed(:char('d'), help: if desk.is_closed() { "" } else { "drying" }) {
+    desk.dialog = :drying_table
+  }
+
+  if ui.is_pressed(:char('?'), help: "help") { desk.dialog = :rules }
+  if ui.is_pressed(:char('q'), help: "leave") {
+    if desk.is_closed() { request = :leave } else { desk.dialog = :leaving }
+  }
+
+  request
 }
 
 fn heading(desk: Desk) {

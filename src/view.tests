@@ -7,7 +7,7 @@ const left = "\x1b[D"
 fn play(edit desk: Desk, keys: Str) -> Frame {
   var session = ui.Session.new((80, 24))
   session.send_keys(keys, uses_alt: false)
-  session.render((edit provider) => with ui.View = edit provider { show(edit desk) })
+  session.render((edit provider) => with ui.View = edit provider { _ = show(edit desk) })
 }
 
 fn screen_after(keys: Str) -> Text {

@@ -40,6 +40,8 @@ pub fn percent(part: Weight, whole: Weight) -> Text {
   "{tenths / 10}.{tenths % 10}%"
 }
 
+pub fn theft_range() -> Text { "{kilos(least_theft)} to {kilos(most_theft)} kg" }
+
 // How many robbed sacks it would take to cause this shortage.
 pub fn robbed_sacks(shortage: Weight) -> Text {
   fewest = shortage.ceil_div(most_theft)

@@ -1,11 +1,22 @@
-// Types into the built program, PROGRAM, on a terminal of its own, and checks what it draws.
-//
-// Keep this to starting, a key or two and quitting. Test whole screens with a ui.Session.
+// Plays a case of the largest size in the built program, PROGRAM, on a terminal of its own.
 import exec
 import net
 import settings
 import tasks
 import extra/tui
+
+// The keys to type, and what the screen should then show.
+const steps: List<(Str, Str)> = [
+  ("", "Choose your rank"),
+  ("jj\r", "Inspector, case"),
+  ("w", "2 weighings left"),
+  (" w", "1 weighing left"),
+  ("\t\r\rw", "3▸Stack 1, sack 1"),
+  ("cw", "You weighed exactly these sacks in weighing 1"),
+  ("\tay", "The verdict"),
+  ("\rs", "A model solution"),
+  ("q", "Choose your rank"),
+]
 
 // Plays the program's output on `screen`, which is a terminal emulator, until that shows `text`.
 fn wait_for(terminal: net.Conn, edit screen: tui.Pane, text: Str) {
@@ -25,13 +36,14 @@ fn main() {
     input_permit: exec.any_input(),
   }
 
-  // To pass arguments, write "{program} ARG" in place of `program`.
   :started(child) = exec.start(program, options) else panic("it didn't start")
   terminal = Exec.stream(child, :input) else panic("it has no terminal")
   var screen = tui.Pane.new(80, 24, 0)
-  wait_for(terminal, edit screen, "Selected: The whole depot")
-  terminal.add(" ".bytes)
-  wait_for(terminal, edit screen, "Selected: North")
+  for (keys, expected) in steps {
+    terminal.add(keys.bytes)
+    wait_for(terminal, edit screen, expected)
+  }
+
   terminal.add("q".bytes)
 
   // Read to the end, since it can't end while the terminal's buffer is full.

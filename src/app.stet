@@ -1,0 +1,77 @@
+// The whole game: the title screen, where the player picks a rank, and then a case.
+import extra/term_ui as ui
+import ./cases { CaseNumber, Rank }
+import ./desk { Desk }
+import ./rules
+import ./styles { accent, faint }
+import ./view
+
+const least_columns = 80
+const least_rows = 24
+
+pub type App { rank: Rank = :apprentice, desk: Desk? = none }
+
+pub fn App.new() -> App { App {} }
+
+// With no number, the case is a random one.
+pub fn App.start_case(edit self, rank: Rank, number: CaseNumber? = none) {
+  @rank = rank
+  @desk = Desk.new(rank, number else cases.random_number())
+}
+
+// This runs again after every key, so the state changes only inside a handler.
+pub fn show(edit app: App) {
+  ui.with_size((columns, rows) => {
+    if columns < least_columns or rows < least_rows {
+      ui.text(
+        "This game needs a terminal of {least_columns} by {least_rows}. Enlarge it, or press q to quit."
+      )
+      if ui.is_pressed(:char('q')) { ui.quit() }
+    } else if edit app.desk is some(desk) {
+      match view.show(edit desk) {
+        :stay => {}
+        :next_case => app.start_case(app.rank)
+        :leave => app.desk = none
+      }
+    } else {
+      title_screen(edit app)
+    }
+  })
+}
+
+const banner = [
+  "▀█▀ █ █ █▀▀   █▀▀ █ █ █▀█ █▀█ ▀█▀   █▀▀ █▀█ █▀▀ █ █ █▀▀",
+  " █  █▀█ █▀▀   ▀▀█ █▀█ █ █ █▀▄  █    ▀▀█ █▀█ █   █▀▄ ▀▀█",
+  " ▀  ▀ ▀ ▀▀▀   ▀▀▀ ▀ ▀ ▀▀▀ ▀ ▀  ▀    ▀▀▀ ▀ ▀ ▀▀▀ ▀ ▀ ▀▀▀",
+]
+
+table clerk(rank: Rank) -> Str {
+  :apprentice => "A clerk does the sums and clears names."
+  :auditor    => "A clerk does the sums."
+  :inspector  => "No clerk. Bring a pencil."
+}
+
+fn title_screen(edit app: App) {
+  ui.column(height: :fill, gap: 1, padding: (2, 1), () => {
+    ui.column(() => for line in banner { ui.label(line, style: accent) })
+    rules.premise()
+    ui.label("Choose your rank.", style: faint)
+    chosen = ui.list("ranks", Rank.all.size, Int(app.rank), at => {
+      rank = Rank.all[at]
+      ui.label(
+        " {rank.title.pad_end(12)}{rank.breadth} sheds, {rank.allowance} weighings. {clerk(rank)}"
+      )
+    })
+
+    app.rank = Rank.all[chosen]
+  })
+
+  if ui.is_pressed(:char('k')) { app.rank = Rank.all[max(Int(app.rank) - 1, 0)] }
+  if ui.is_pressed(:char('j')) {
+    app.rank = Rank.all[min(Int(app.rank) + 1, Rank.all.size - 1)]
+  }
+
+  if ui.is_pressed(:enter, help: "take a case") { app.start_case(app.rank) }
+  if ui.is_pressed(:char('q'), help: "quit") { ui.quit() }
+  ui.row(padding: (2, 0), () => ui.key_help())
+}

@@ -1,0 +1,44 @@
+import extra/tui { Frame }
+
+fn render(edit session: ui.Session, edit game: App) -> Frame {
+  session.render((edit provider) => with ui.View = edit provider { show(edit game) })
+}
+
+fn screen_after(keys: Str) -> Text {
+  var game = App.new(), session = ui.Session.new((80, 24))
+  session.send_keys(keys, uses_alt: false)
+  render(edit session, edit game).text()
+}
+
+test "the title screen starts a case at the chosen rank" {
+  expect screen_after("\r").contains("Apprentice, case")
+  expect screen_after("{each("j", "\x1b[B", "jjjk")}\r").contains("Auditor, case")
+}
+
+test "leaving an open case asks first, and leaving a closed one doesn't" {
+  expect screen_after("\rq").contains("Give up this case?")
+  expect screen_after("\rwqn").contains("3 weighings left")
+  expect screen_after("\rqy").contains("Choose your rank")
+  expect screen_after("\ray\rq").contains("Choose your rank")
+}
+
+test "n deals a new case only once this one is closed" {
+  expect screen_after("\rwn").contains("3 weighings left")
+  expect screen_after("\rway\rn").contains("4 weighings left")
+}
+
+test "the rules fit on the screen" {
+  screen = screen_after("\r?")
+  expect screen.contains("One name in the books") and screen.contains("leave the case")
+}
+
+test "a terminal that's too small takes no keys, and the case waits" {
+  var game = App.new(), session = ui.Session.new((80, 24))
+  session.send_keys("\rw")
+  before = render(edit session, edit game).text()
+  session.resize(each((79, 24), (80, 23)))
+  session.send_keys(" way")
+  expect render(edit session, edit game).text().contains("needs a terminal of 80 by 24")
+  session.resize((80, 24))
+  expect render(edit session, edit game).text() == before
+}
