@@ -7,6 +7,7 @@ import ./dialogs
 import ./notebook
 import ./styles { accent, bad, faint, good, strong }
 import ./wording
+import ./yard
 
 pub type Request = stay | next_case | leave
 
@@ -17,6 +18,7 @@ pub fn show(edit desk: Desk) -> Request {
   })
 
   heading(desk)
+  yard.show(desk)
   browser.show(edit desk)
   selection(desk)
   notebook.show(edit desk)

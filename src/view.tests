@@ -146,3 +146,14 @@ test "the model solution is shown only once the case is closed" {
     and solved.contains("] River")
   expect screen_after("ay\rss").contains("Your weighings")
 }
+
+test "the picture marks the short stacks only once the case is closed" {
+  expect screen_after(" w").contains("╭River─╮") and not screen_after(" w").contains("▲")
+  expect screen_after("ay\r").contains("┴──────┴   ┴▲▲▲▲▲▲┴   ┴──────┴")
+}
+
+test "the largest depot's names all fit on the smallest screen" {
+  var desk = Desk.new(each(:auditor, :inspector), 1)
+  screen = play(edit desk, "").text()
+  expect desk.books().suspects.all(name => screen.contains("[ ] {name.title()}"))
+}
