@@ -4,7 +4,9 @@ import extra/tui { Run }
 import ./browser
 import ./desk { Desk }
 import ./dialogs
+import ./evidence { suspects_left }
 import ./notebook
+import ./sources { Source }
 import ./styles { accent, bad, faint, good, strong }
 import ./wording
 import ./yard
@@ -77,10 +79,23 @@ fn selection(desk: Desk) {
 
 fn advice(desk: Desk) {
   if not desk.notice.is_empty() { return ui.text(desk.notice, style: accent) }
+  if last_suspect(desk) is some(name) {
+    return ui.text(
+      "Only {wording.full_name(name)} is left. Put the cursor on that name, and press a to accuse it.",
+      style: accent,
+    )
+  }
+
   weighings = desk.weighings()
   if desk.find_selection() is some(at) { return ui.text(notebook.reading(desk, weighings[at])) }
 
   ui.text(next_step(desk), style: faint)
+}
+
+// Only a clerk points this out.
+fn last_suspect(desk: Desk) -> Source? {
+  if desk.is_closed() or not desk.are_names_struck() { return none }
+  if suspects_left(desk.books(), desk.audit.weighings) is [name] { name } else { none }
 }
 
 fn next_step(desk: Desk) -> Text {
@@ -88,6 +103,8 @@ fn next_step(desk: Desk) -> Text {
     "The case is closed. Press s to switch between your weighings and a model solution, and a weighing's number to see its group."
   } else if desk.audit.weighings_left() == 0 {
     "That was your last weighing. Read the books for as long as you like, and then put the cursor on a name and press a to accuse it."
+  } else if desk.is_at_receipts {
+    "A weighing takes everything in this list. To weigh only the line at the cursor, press Enter first."
   } else if desk.audit.weighings.is_empty() {
     "Tick some names to select a group of sacks, and weigh it. Each number says how many of the selected sacks came through that name."
   } else if desk.rank.are_names_struck {

@@ -157,3 +157,12 @@ test "the largest depot's names all fit on the smallest screen" {
   screen = play(edit desk, "").text()
   expect desk.books().suspects.all(name => screen.contains("[ ] {name.title()}"))
 }
+
+test "the clerk says when one suspect is left" {
+  expect screen_after(" wcj w").contains("Only the River shed is left")
+  expect not screen_after(" w").contains("is left")
+}
+
+test "the list of stacks says what a weighing would take" {
+  expect screen_after("\t").contains("A weighing takes everything in this list")
+}
