@@ -128,6 +128,9 @@ pub fn Desk.find_selection(self) -> Size? {
 
 // A weighing that could tell the player nothing is refused, so that a slip doesn't cost one.
 pub fn Desk.weigh(edit self) {
+  claim @audit.allowance == old @audit.allowance and @audit.accused == old @audit.accused
+  claim @audit == old @audit or @audit.weighings.size == old @audit.weighings.size + 1
+
   if @books().group(@filter).is_empty() {
     @notice = "Those ticks select no sacks, so there's nothing to weigh."
   } else if not @is_closed() and @find_selection() is some(at) {
