@@ -12,3 +12,15 @@
 4. Every case can be solved within its allowance, without luck.
 5. Drying never frames anyone. Once the table's drying is taken off, a group is short only if it has sacks from the source, and sound reasoning never clears the source.
 6. I win if I name the source, and only then, and nothing but the scales gives it away beforehand.
+
+## Other rules
+- A receipt is one delivery, kept as one stack of 2 to 12 sacks. Each sack is booked at 45 to 55 kg, and each shed has six stacks.
+- Drying is exact, and the same in every case: 6% of the booked weight for spring's grain, 5% for summer's, 3% for autumn's and 1% for winter's.
+- Every suspect is equally likely to be the source. Within a case, the thefts are within 0.2 kg of each other.
+- A column with no ticks selects everything. Changing a tick closes any open stack or sack.
+- Weighing an empty group, or exactly the sacks of an earlier weighing, is refused and costs nothing.
+- A right answer earns one star if the player's weighings left other suspects, two if they left none, and three if there was also a weighing to spare. Each weighing is judged by itself, so an answer that's found by comparing the sizes of two shortages may count as a guess.
+- Once a case is closed, every rank has the clerk, and the picture marks the short stacks. The model solution stops as soon as one suspect is left.
+- `--case` without `--rank` starts an Apprentice case. A random case has a number from 1 to 9999.
+- Nothing is saved. Leaving an open case asks first, but Ctrl-C doesn't, and exits with 130.
+- On a terminal that's too small, the case waits, and `q` quits the program.
