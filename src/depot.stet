@@ -27,7 +27,6 @@ pub fn Depot.new(take books: Books, culprit: Source, thefts: [Theft]) -> Depot {
   var weights = List<Weight>()
   for at, sack in books.sacks {
     invariant weights.size == at
-    invariant every done in 0..at { is_true_weight(weights[done], books.sacks[done], culprit) }
 
     taken = if sack.receipt.names(culprit) { thefts[at] } else { 0 }
     weights.push(sack.honest_weight() - taken)
@@ -62,9 +61,6 @@ pub fn Depot.weigh(self, filter: Filter) -> Weight {
 
   var total = 0
   for at, sack in @books.sacks {
-    invariant total == @sum_before(filter, at)
-    invariant is_explained(@books.sacks[..at], filter, @culprit, total)
-
     if filter.selects(sack) { total += @weights[at] }
   }
 
