@@ -24,3 +24,4 @@
 - `--case` without `--rank` starts an Apprentice case. A random case has a number from 1 to 9999.
 - Nothing is saved. Leaving an open case asks first, but Ctrl-C doesn't, and exits with 130.
 - On a terminal that's too small, the case waits, and `q` quits the program.
+- Among the stacks or sacks, `a` turns back to the names, since only a name can be accused.

@@ -25,6 +25,8 @@ pub fn show(edit desk: Desk) {
 
   if ui.is_pressed(:escape, help: if desk.is_at_receipts { "up" } else { "" }) { desk.drill_out() }
 
+  // The advice says to press a, and only a name can be accused.
+  if desk.is_at_receipts and ui.is_pressed(:char('a')) { desk.turn_page() }
   if ui.is_pressed(:char('c'), help: "clear") { desk.clear_ticks() }
 }
 

@@ -166,3 +166,7 @@ test "the clerk says when one suspect is left" {
 test "the list of stacks says what a weighing would take" {
   expect screen_after("\t").contains("A weighing takes everything in this list")
 }
+
+test "among the stacks, a turns back to the names without accusing one" {
+  expect screen_after("\ta") == screen_after("")
+}
