@@ -13,6 +13,20 @@ test "a case can be dealt again, and the next one differs" {
   expect deal(rank, 7).books() != deal(rank, 8).books()
 }
 
+// Players pass these numbers to each other, so a change to the dealing mustn't go unnoticed.
+test "a case's number means the same case in every version" {
+  (rank, number, sacks, booked, culprit, first_weight) = each(
+    (Rank.apprentice, 12, 142, 7059_00, "Birch", 2496_98),
+    (Rank.auditor, 1, 230, 11_424_00, "Summer", 1372_05),
+    (Rank.inspector, 12, 310, 15_525_00, "Black", 3225_49),
+  )
+
+  audit = deal(rank, number)
+  expect audit.books().sacks.size == sacks and audit.books().booked(Filter {}) == booked
+  verdict = peek(audit)
+  expect verdict.culprit.title() == culprit and verdict.solution[0].weight == first_weight
+}
+
 test "a case is won by making its method's weighings, and naming who is left" {
   set_time_limit(120s)
   var audit = deal(each(Rank.all), each(1, 2, 3, 4, 5, 6, 7, 8, 9999, Int.max_value()))
