@@ -32,14 +32,44 @@ pub fn Receipt.source(self, facet: Facet) -> Source {
   }
 }
 
-pub fn Receipt.names(self, source: Source) -> Bool { @source(source.facet()) == source }
+// Other modules' claims are stated by `names`, `honest_weight` and `selects`, which their code
+// calls too. So each has a claim here that spells out its rule, and shares no helper or table with
+// it.
+pub fn Receipt.names(self, source: Source) -> Bool {
+  claim result == match source {
+    :shed(shed) => shed == @shed
+    :supplier(supplier) => supplier == @supplier
+    :season(season) => season == @season
+    :cart(cart) => cart == @cart
+  }
 
-pub fn Sack.booked(self) -> Weight { @kilos * kilogram }
+  @source(source.facet()) == source
+}
 
-pub fn Sack.drying(self) -> Weight { @kilos * @receipt.season.drying_percent }
+pub fn Sack.booked(self) -> Weight {
+  claim result == @kilos * 100
+
+  @kilos * kilogram
+}
+
+pub fn Sack.drying(self) -> Weight {
+  // The table that the player reads is exact.
+  claim result * 100 == @booked() * @receipt.season.drying_percent
+
+  @kilos * @receipt.season.drying_percent
+}
 
 // What the sack weighs today, if nobody has taken anything from it.
-pub fn Sack.honest_weight(self) -> Weight { @booked() - @drying() }
+pub fn Sack.honest_weight(self) -> Weight {
+  claim result == match @receipt.season {
+    :spring => @kilos * 94
+    :summer => @kilos * 95
+    :autumn => @kilos * 97
+    :winter => @kilos * 99
+  }
+
+  @booked() - @drying()
+}
 
 pub fn Filter.toggle(edit self, source: Source) {
   if @ticked.find(source) is some(at) { _ = @ticked.remove(at) } else { @ticked.push(source) }
@@ -50,7 +80,23 @@ pub fn Filter.admits(self, receipt: Receipt) -> Bool {
   @ticked.all(tick => @ticked.has(receipt.source(tick.facet())))
 }
 
+// In each of the four columns, either the receipt's name is ticked or no name is.
+spec fn matches_ticks(receipt: Receipt, ticked: [Source]) -> Bool {
+  (ticked.has(:shed(receipt.shed)) or not ticked.any(tick => tick is :shed(_)))
+    and (ticked.has(:supplier(receipt.supplier)) or not ticked.any(tick => tick is :supplier(_)))
+    and (ticked.has(:season(receipt.season)) or not ticked.any(tick => tick is :season(_)))
+    and (ticked.has(:cart(receipt.cart)) or not ticked.any(tick => tick is :cart(_)))
+}
+
+spec fn is_within(sack: Sack, scope: Scope) -> Bool {
+  scope is :depot
+    or scope == :stack(sack.receipt.stack)
+    or scope == :sack(sack.receipt.stack, sack.number)
+}
+
 pub fn Filter.selects(self, sack: Sack) -> Bool {
+  claim result == (matches_ticks(sack.receipt, @ticked) and is_within(sack, @scope))
+
   is_in_scope = match @scope {
     :depot => true
     :stack(stack) => sack.receipt.stack == stack
