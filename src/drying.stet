@@ -1,7 +1,6 @@
 // The drying table, set beside the selected sacks.
 import extra/term_ui as ui
 import extra/tui { Style }
-import ./books { Weight }
 import ./desk { Desk }
 import ./sources { Season }
 import ./styles { faint, strong }
@@ -30,7 +29,7 @@ pub fn show(desk: Desk) {
 
   // The table may cover the notebook, so it repeats the figure that the drying is to be taken from.
   if desk.find_selection() is some(at) {
-    lost: Weight = booked - desk.weighings()[at].weight
+    lost = desk.weighings()[at].figures(desk.books()).lost
     ui.text("\nOn the scales, these sacks had lost {exact_kilos(lost)} kg.")
   }
 }

@@ -10,6 +10,37 @@ pub fn Weighing.shortage(self, books: Books) -> Weight {
   books.sacks.sum(sack => if @filter.selects(sack) { sack.honest_weight() } else { 0 }) - @weight
 }
 
+// A weighing's line in the notebook.
+pub data Figures { booked: Weight, scales: Weight, lost: Weight, drying: Weight, short: Weight }
+
+pub fn Weighing.figures(self, books: Books) -> Figures {
+  claim result.booked == books.booked(@filter) and result.scales == @weight
+  claim result.drying == books.drying(@filter) and result.short == @shortage(books)
+
+  // The line adds up, although its drying and its shortage are worked out separately.
+  claim result.scales + result.lost == result.booked
+  claim result.drying + result.short == result.lost
+
+  booked = books.booked(@filter)
+  Figures {
+    booked,
+    scales: @weight,
+    lost: booked - @weight,
+    drying: books.drying(@filter),
+    short: @shortage(books),
+  }
+}
+
+// The fewest and the most robbed sacks that could cause this shortage.
+pub fn robbed_range(shortage: Weight) -> (Int, Int) {
+  require shortage >= 0
+  claim every count: Int {
+    (result.0 <= count <= result.1) == (1_00 * count <= shortage <= 2_00 * count)
+  }
+
+  (shortage.ceil_div(most_theft), shortage / least_theft)
+}
+
 // A suspect is cleared by having too many sacks in the group for its shortage, or too few.
 pub fn Weighing.fits(self, books: Books, suspect: Source) -> Bool {
   claim result == is_explained(books.sacks, @filter, suspect, @weight)

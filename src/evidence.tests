@@ -28,6 +28,12 @@ test "the size of a shortage says how many sacks were robbed" {
   expect left_after(north, 138_55 - 6_00) == ["North"]
 }
 
+test "a loss is split into drying and shortage" {
+  weighing = Weighing { filter: ticking([:shed(:north)]), weight: 137_05 }
+  expect weighing.figures(small_books())
+    == Figures { booked: 145_00, scales: 137_05, lost: 7_95, drying: 6_45, short: 1_50 }
+}
+
 test "one heavily robbed sack can pass for two lightly robbed ones, but not for three" {
   expect not are_far_apart(1, 2) and are_far_apart(1, 3) and are_far_apart(3, 1)
   expect are_far_apart(0, 1) and not are_far_apart(0, 0)

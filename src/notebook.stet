@@ -2,7 +2,7 @@
 import extra/term_ui as ui
 import extra/tui { Style }
 import ./desk { Desk }
-import ./evidence { Weighing }
+import ./evidence { Figures, Weighing }
 import ./styles { bad, faint, good, plain, strong }
 import ./wording { exact_kilos, kilos, theft_range }
 
@@ -42,26 +42,25 @@ fn headings(desk: Desk) {
 
 fn entry(desk: Desk, number: Int, weighing: Weighing, is_selected: Bool) {
   books = desk.books()
-  booked = books.booked(weighing.filter)
-  lost = booked - weighing.weight
+  Figures { booked, scales, lost, drying, short } = weighing.figures(books)
   ui.row(style: if is_selected { strong } else { plain }, () => {
     marker = if is_selected { "▸" } else { " " }
     ui.label("{number}{marker}{wording.group_name(books, weighing.filter)}", width: :fill)
     figure(kilos(booked), 7)
-    figure(exact_kilos(weighing.weight), 10)
+    figure(exact_kilos(scales), 10)
     figure(exact_kilos(lost), 9)
     figure(wording.percent(lost, booked), 6)
     if desk.is_drying_worked_out() {
-      shortage = weighing.shortage(books)
-      figure(exact_kilos(books.drying(weighing.filter)), 8)
-      if shortage == 0 { figure("none", 8, good) } else { figure(exact_kilos(shortage), 8, bad) }
+      figure(exact_kilos(drying), 8)
+      if short == 0 { figure("none", 8, good) } else { figure(exact_kilos(short), 8, bad) }
     }
   })
 }
 
 pub fn reading(desk: Desk, weighing: Weighing) -> Text {
-  lost = exact_kilos(desk.books().booked(weighing.filter) - weighing.weight)
-  shortage = weighing.shortage(desk.books())
+  figures = weighing.figures(desk.books())
+  lost = exact_kilos(figures.lost)
+  shortage = figures.short
   if not desk.is_drying_worked_out() {
     "These sacks have lost {lost} kg. Take off their drying. Whatever remains was stolen, at {theft_range()} from each of the source's sacks."
   } else if shortage == 0 {

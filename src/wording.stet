@@ -1,6 +1,7 @@
 // Puts weights and groups into words.
 import ./books { Books, Filter, Weight, kilogram }
 import ./depot { least_theft, most_theft }
+import ./evidence { robbed_range }
 import ./sources { Facet, Source }
 
 // Kilograms with both decimal places, which is every digit that a Weight has.
@@ -44,8 +45,7 @@ pub fn theft_range() -> Text { "{kilos(least_theft)} to {kilos(most_theft)} kg" 
 
 // How many robbed sacks it would take to cause this shortage.
 pub fn robbed_sacks(shortage: Weight) -> Text {
-  fewest = shortage.ceil_div(most_theft)
-  most = shortage / least_theft
+  (fewest, most) = robbed_range(shortage)
   if fewest == most { most.with_noun("sack", "sacks") } else { "{fewest} to {most} sacks" }
 }
 
