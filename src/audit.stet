@@ -18,8 +18,8 @@ pub type Audit {
   claim every weighing in @weighings { weighing.weight == @depot.sum_of_sacks(weighing.filter) }
   // The evidence never clears the culprit.
   claim explains_all(@depot.books, @weighings, @depot.culprit)
-  // The sacks, the culprit and the allowance never change.
-  claim every method { @depot == old @depot and @allowance == old @allowance }
+  // The sacks, the culprit, the method and the allowance never change.
+  claim every method { @is_same_case(old self) }
 
 pub type Refusal = case_closed | no_weighings_left
 
@@ -32,6 +32,13 @@ pub fn Audit.new(take depot: Depot, take method: List<Filter>, allowance: Size) 
 
   Audit { depot, method, allowance }
 }
+
+// Claims in other modules can speak of the depot through these, but code can't call them.
+pub spec fn Audit.is_same_case(self, other: Audit) -> Bool {
+  @depot == other.depot and @method == other.method and @allowance == other.allowance
+}
+
+pub spec fn Audit.sum_of_sacks(self, filter: Filter) -> Int { @depot.sum_of_sacks(filter) }
 
 pub fn Audit.books(self) -> read Books { @depot.books }
 

@@ -106,8 +106,25 @@ pub fn Filter.selects(self, sack: Sack) -> Bool {
   is_in_scope and @admits(sack.receipt)
 }
 
+pub spec fn Books.has_sacks_in(self, filter: Filter) -> Bool {
+  any sack in @sacks { filter.selects(sack) }
+}
+
+pub spec fn Books.is_same_group(self, one: Filter, other: Filter) -> Bool {
+  every sack in @sacks { one.selects(sack) == other.selects(sack) }
+}
+
 pub fn Books.group(self, filter: Filter) -> List<Sack> {
+  claim result.is_empty() == not @has_sacks_in(filter)
+
   @sacks.filter(sack => filter.selects(sack))
+}
+
+// Whether two filters select exactly the same sacks, by whatever ticks.
+pub fn Books.selects_same(self, one: Filter, other: Filter) -> Bool {
+  claim result == @is_same_group(one, other)
+
+  @sacks.all(sack => one.selects(sack) == other.selects(sack))
 }
 
 // How many of the group's sacks came through this source.

@@ -27,8 +27,19 @@ pub type Desk {
   column: Size = 0,
   row: Size = 0,
 }
+  claim @audit.allowance == @rank.allowance
+  claim if @is_showing_solution { @audit.accused is not none }
+  // Whatever the player does, it's the same case, and no weighing or accusation is taken back.
+  claim every method {
+    @audit.is_same_case(old @audit)
+      and (old @audit.weighings).is_prefix_of(@audit.weighings)
+      and (old @audit.accused is none or @audit.accused == old @audit.accused)
+  }
 
 pub fn Desk.new(rank: Rank, number: CaseNumber) -> Desk {
+  claim result.rank == rank and result.number == number
+  claim result.audit.weighings.is_empty() and result.audit.accused is none
+
   Desk { rank, number, audit: cases.deal(rank, number) }
 }
 
@@ -122,12 +133,29 @@ pub fn Desk.drill_out(edit self) {
 
 // Where the selected sacks are in the notebook, by whatever ticks they were selected then.
 pub fn Desk.find_selection(self) -> Size? {
-  group = @books().group(@filter)
-  @weighings().find_where(weighing => @books().group(weighing.filter) == group)
+  @weighings().find_where(weighing => @books().selects_same(weighing.filter, @filter))
 }
 
 // A weighing that could tell the player nothing is refused, so that a slip doesn't cost one.
+spec fn Desk.can_weigh(self) -> Bool {
+  @audit.accused is none
+    and @audit.weighings.size < @audit.allowance
+    and @books().has_sacks_in(@filter)
+    and every earlier in @audit.weighings { not @books().is_same_group(earlier.filter, @filter) }
+}
+
 pub fn Desk.weigh(edit self) {
+  // It weighs just what's selected, or else it costs nothing and the player is told why.
+  claim if (old self).can_weigh() {
+    @audit.weighings.size == old @audit.weighings.size + 1
+      and @audit.weighings.last() is some(newest)
+      and newest.filter == @filter
+      and newest.weight == @audit.sum_of_sacks(@filter)
+  } else {
+    @audit == old @audit and not @notice.is_empty()
+  }
+
+  claim @filter == old @filter
   claim @audit.allowance == old @audit.allowance and @audit.accused == old @audit.accused
   claim @audit == old @audit or @audit.weighings.size == old @audit.weighings.size + 1
 
@@ -174,6 +202,7 @@ pub fn Desk.toggle_strike(edit self) {
 }
 
 pub fn Desk.accuse(edit self, suspect: Source) {
+  claim @audit.accused == (old @audit.accused else suspect) and @dialog == :verdict
   claim @audit.weighings == old @audit.weighings
 
   @audit.accuse(suspect)
