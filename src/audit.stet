@@ -2,7 +2,7 @@
 // The depot is private, so the rest of the program can only learn about it from the scales.
 import ./books { Books, Filter }
 import ./depot { Depot }
-import ./evidence { Weighing, explains_all, follow, is_complete }
+import ./evidence { Weighing, explains_all, follow, is_complete, is_playable }
 import ./sources { Source }
 
 pub type Audit {
@@ -14,6 +14,7 @@ pub type Audit {
 }
   // The case can be solved within its allowance.
   claim @method.size <= @allowance and is_complete(@depot.books, @method)
+  claim is_playable(@depot.books, @method)
   claim @weighings.size <= @allowance
   claim every weighing in @weighings { weighing.weight == @depot.sum_of_sacks(weighing.filter) }
   // The evidence never clears the culprit.
@@ -28,6 +29,7 @@ pub data Verdict { accused: Source, culprit: Source, is_won: Bool, solution: Lis
 
 pub fn Audit.new(take depot: Depot, take method: List<Filter>, allowance: Size) -> Audit {
   proved require method.size <= allowance and is_complete(depot.books, method)
+  proved require is_playable(depot.books, method)
   claim result.allowance == allowance and result.weighings.is_empty() and result.accused is none
 
   Audit { depot, method, allowance }

@@ -1,13 +1,14 @@
-import ./evidence { check_method, suspects_left }
-import ./samples { small_books }
+import ./evidence { check_method, check_playable, suspects_left }
+import ./samples { small_books, small_method }
 
 fn stack(number: Size) -> Filter { Filter { scope: :stack(number) } }
 
 // Birch takes 1.5 kg from each sack, and there are four weighings.
 fn small_audit() -> Audit {
   robbed = Depot.new(small_books(), :supplier(:birch), [1_50; 7])
-  method: List<Filter> = [stack(1), stack(2), stack(3), stack(4)]
+  method = small_method()
   if not check_method(robbed.books, method) { panic("the sample's method is complete") }
+  if not check_playable(robbed.books, method) { panic("the sample's method is playable") }
   Audit.new(robbed, method, 4)
 }
 

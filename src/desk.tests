@@ -1,7 +1,7 @@
 // These press keys at random, and check the rules that have to hold whatever the player does.
 import extra/term_ui as ui
 import ./depot { Depot }
-import ./evidence { check_method }
+import ./evidence { check_method, check_playable }
 import ./view
 
 // Every key that the desk listens for.
@@ -48,6 +48,7 @@ fn Desk.robbed_by(self, culprit: Source) -> Desk {
   method = (closed.verdict() else panic("it's closed")).solution.map(step => step.filter)
   robbed = Depot.new(@books(), culprit, List.filled(@books().sacks.size, depot.Theft(1_50)))
   if not check_method(robbed.books, method) { panic("a method depends only on the books") }
+  if not check_playable(robbed.books, method) { panic("a method depends only on the books") }
   if method.size > @audit.allowance { panic("a method fits its allowance") }
   Desk { ..self, audit: Audit.new(robbed, method, @audit.allowance) }
 }

@@ -108,6 +108,43 @@ fn are_told_apart(counts: [Int], others: [Int]) -> Bool {
   false
 }
 
+// The player can tick each of the method's groups, and the desk will weigh them one after another.
+pub spec fn is_playable(books: Books, method: [Filter]) -> Bool {
+  every at, filter in method {
+    is_tickable(books, filter)
+      and books.has_sacks_in(filter)
+      and every earlier in 0..at { not books.is_same_group(method[earlier], filter) }
+  }
+}
+
+// The filter is just ticks, each beside a different name in the books.
+pub spec fn is_tickable(books: Books, filter: Filter) -> Bool {
+  filter.scope is :depot and every at, tick in filter.ticked {
+    books.suspects.has(tick) and not filter.ticked[..at].has(tick)
+  }
+}
+
+pub fn check_playable(books: Books, method: [Filter]) -> Bool {
+  claim result == is_playable(books, method)
+
+  for at, filter in method {
+    if not check_tickable(books, filter) or books.group(filter).is_empty() { return false }
+    if method[..at].any(earlier => books.selects_same(earlier, filter)) { return false }
+  }
+
+  true
+}
+
+fn check_tickable(books: Books, filter: Filter) -> Bool {
+  claim result == is_tickable(books, filter)
+
+  for at, tick in filter.ticked {
+    if not books.suspects.has(tick) or filter.ticked[..at].has(tick) { return false }
+  }
+
+  filter.scope is :depot
+}
+
 pub fn follow(method: [Filter], depot: Depot) -> List<Weighing> {
   claim result.size == method.size
   claim every at, filter in method {

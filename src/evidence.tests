@@ -1,5 +1,5 @@
 import ./depot { Theft }
-import ./samples { small_books, ticking }
+import ./samples { small_books, small_method, ticking }
 
 fn left_after(take filter: Filter, weight: Weight) -> List<Str> {
   suspects_left(small_books(), [Weighing { filter, weight }]).map(suspect => suspect.title())
@@ -43,6 +43,19 @@ test "a method that could leave two suspects is rejected" {
   expect check_method(small_books(), each_stack())
   expect not check_method(small_books(), each_stack()[..2])
   expect not check_method(small_books(), [])
+}
+
+test "a method that the player couldn't tick or weigh is rejected" {
+  expect check_playable(small_books(), small_method())
+  bad_step = each(
+    ticking([:shed(:north), :shed(:mill)]),      // These books have no Mill shed.
+    ticking([:shed(:north), :shed(:north)]),     // A second tick takes the first away.
+    ticking([:shed(:river), :season(:spring)]),  // There are no such sacks.
+    ticking([:season(:spring)]),                 // These are the first step's sacks again.
+    Filter { scope: :sack(1, 1) },
+  )
+
+  expect not check_playable(small_books(), small_method() + [bad_step])
 }
 
 test "a complete method finds any culprit, whatever was taken" (thefts: [Theft; 7]) {

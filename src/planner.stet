@@ -2,7 +2,7 @@
 // each change that leaves no more pairs of suspects confused than before.
 import random { Rng }
 import ./books { Books, Filter, Stack }
-import ./evidence { are_far_apart, check_method, is_complete }
+import ./evidence { are_far_apart, check_method, check_playable, is_complete, is_playable }
 import ./sources { Facet, Source }
 
 // Dealing new books is quicker than searching for longer than this.
@@ -77,8 +77,11 @@ fn search(books: Books, size: Size, edit rng: Rng) -> List<Filter> {
 // Returns none if the search gives up.
 pub fn find_method(books: Books, allowance: Size, edit rng: Rng) -> List<Filter>? {
   require allowance > 0, not books.suspects.is_empty()
-  claim if result is some(method) { method.size <= allowance and is_complete(books, method) }
+  claim if result is some(method) {
+    method.size <= allowance and is_complete(books, method) and is_playable(books, method)
+  }
 
   method = search(books, allowance, edit rng)
-  if method.size <= allowance and check_method(books, method) { method } else { none }
+  if method.size > allowance or not check_method(books, method) { return none }
+  if check_playable(books, method) { method } else { none }
 }

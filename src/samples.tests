@@ -36,3 +36,13 @@ pub fn small_books() -> Books {
 }
 
 pub fn ticking(take ticked: List<Source>) -> Filter { Filter { ticked } }
+
+// Ticks that select each of the four stacks in turn.
+pub fn small_method() -> List<Filter> {
+  [
+    ticking([:shed(:north), :supplier(:abbot)]),
+    ticking([:shed(:north), :supplier(:birch)]),
+    ticking([:shed(:river), :supplier(:abbot)]),
+    ticking([:shed(:river), :supplier(:birch)]),
+  ]
+}
