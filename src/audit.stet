@@ -42,6 +42,8 @@ pub spec fn Audit.is_same_case(self, other: Audit) -> Bool {
 
 pub spec fn Audit.sum_of_sacks(self, filter: Filter) -> Int { @depot.sum_of_sacks(filter) }
 
+pub spec fn Audit.are_thefts_within(self, limit: Int) -> Bool { @depot.are_thefts_within(limit) }
+
 pub fn Audit.books(self) -> read Books { @depot.books }
 
 pub fn Audit.weighings_left(self) -> Size { @allowance - @weighings.size }

@@ -30,7 +30,32 @@ fn deck<T: Copy>(choices: [T], size: Size, edit rng: Rng) -> List<T> {
   cards
 }
 
+// The stacks are numbered from 1, six to a shed, and each has 2 to 12 sacks.
+spec fn is_stacked(sacks: [Sack], stack_count: Int) -> Bool {
+  (every sack in sacks {
+    1 <= sack.receipt.stack <= stack_count
+      and Int(sack.receipt.shed) == (sack.receipt.stack - 1) / 6
+  })
+    and every stack in 1..=stack_count {
+      2 <= sacks.count(sack => sack.receipt.stack == stack) <= 12
+    }
+}
+
+fn write_stack(receipt: Receipt, edit rng: Rng) -> List<Sack> {
+  claim 2 <= result.size <= 12
+  claim every at, sack in result { sack.receipt == receipt and sack.number == at + 1 }
+
+  var sacks = List<Sack>()
+  for at in 0..rng.between(fewest_sacks_in_stack, most_sacks_in_stack) {
+    sacks.push(Sack { receipt, number: at + 1, kilos: SackKilos(rng.between(45, 55)) })
+  }
+
+  sacks
+}
+
 fn write_books(breadth: Size, edit rng: Rng) -> Books {
+  claim is_stacked(result.sacks, breadth * 6)
+
   sheds = Shed.all[..breadth]
   suppliers = Supplier.all[..breadth]
   carts = Cart.all[..breadth]
@@ -46,6 +71,8 @@ fn write_books(breadth: Size, edit rng: Rng) -> Books {
 
   var sacks = List<Sack>()
   for at in 0..stack_count {
+    invariant is_stacked(sacks, at)
+
     receipt = Receipt {
       stack: at + 1,
       shed: sheds[at / stacks_per_shed],
@@ -54,9 +81,7 @@ fn write_books(breadth: Size, edit rng: Rng) -> Books {
       cart: cart_deck[at],
     }
 
-    for number in 1..=rng.between(fewest_sacks_in_stack, most_sacks_in_stack) {
-      sacks.push(Sack { receipt, number, kilos: SackKilos(rng.between(45, 55)) })
-    }
+    sacks.append(write_stack(receipt, edit rng))
   }
 
   suspects = sheds.map(shed => Source.shed(shed))
@@ -69,18 +94,34 @@ fn write_books(breadth: Size, edit rng: Rng) -> Books {
 // The thief has a habit. If each theft were drawn afresh they'd average out, and any shortage would
 // give away almost exactly how many sacks were robbed.
 fn draw_thefts(count: Size, edit rng: Rng) -> List<Theft> {
+  claim every one in result {
+    every other in result { one - other <= 20 }
+  }
+
   habit = rng.between(least_theft + theft_spread, most_theft - theft_spread)
   var thefts = List<Theft>()
   for _ in 0..count {
+    invariant every theft in thefts { habit - theft_spread <= theft <= habit + theft_spread }
+
     thefts.push(Theft(habit + rng.between(-theft_spread, theft_spread)))
   }
 
   thefts
 }
 
+fn rob(take books: Books, edit rng: Rng) -> Depot {
+  claim result.books == books and result.are_thefts_within(20)
+
+  culprit = books.suspects[rng.below(books.suspects.size)]
+  thefts = draw_thefts(books.sacks.size, edit rng)
+  Depot.new(books, culprit, thefts)
+}
+
 pub fn deal(rank: Rank, number: CaseNumber) -> Audit {
   claim result.allowance == rank.allowance
   claim result.weighings.is_empty() and result.accused is none
+  claim is_stacked(result.books().sacks, rank.breadth * 6)
+  claim result.are_thefts_within(20)  // 0.2 kg
 
   var rng = random.stream(number, Int(rank))
   loop {
@@ -88,9 +129,7 @@ pub fn deal(rank: Rank, number: CaseNumber) -> Audit {
     method = planner.find_method(books, rank.allowance, edit rng) else continue
 
     // The culprit is drawn after the books are settled, so that they can't hint at it.
-    culprit = books.suspects[rng.below(books.suspects.size)]
-    thefts = draw_thefts(books.sacks.size, edit rng)
-    return Audit.new(Depot.new(books, culprit, thefts), method, rank.allowance)
+    return Audit.new(rob(books, edit rng), method, rank.allowance)
   }
 }
 

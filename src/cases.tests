@@ -57,3 +57,28 @@ test "any suspect may turn out to be guilty" {
   culprits = Set.of(List.filled_by(80, at => peek(deal(:apprentice, at + 1)).culprit))
   expect culprits == Set.of(deal(:apprentice, 1).books().suspects)
 }
+
+test "a stack's sacks share one receipt, and are numbered from 1" (seed: Int) {
+  var rng = random.new(seed)
+  books = write_books(each(Rank.all).breadth, edit rng)
+  for stack in books.stacks(Filter {}) {
+    sacks = books.group(Filter { scope: :stack(stack.receipt.stack) })
+    expect sacks.all(sack => sack.receipt == stack.receipt)
+    expect sacks.map(sack => sack.number) == List.filled_by(stack.sacks, at => at + 1)
+  }
+}
+
+test "every suspect is about as likely as another to be the source" {
+  var rng = random.new(1), times_guilty = Map<Source, Int>()
+  books = write_books(each(Rank.all).breadth, edit rng)
+  for _ in 0..200 * books.suspects.size { times_guilty.increment(rob(books, edit rng).culprit) }
+
+  // That's within four standard deviations of 200.
+  expect books.suspects.all(suspect => 145 <= (times_guilty.get(suspect) else 0) <= 255)
+}
+
+test "over many cases, the thefts take the whole range from 1 to 2 kg" {
+  var rng = random.new(1), thefts = List<Theft>()
+  for _ in 0..1000 { thefts.append(draw_thefts(20, edit rng)) }
+  expect thefts.min() == 1_00 and thefts.max() == 2_00
+}

@@ -19,10 +19,28 @@ spec fn is_true_weight(weight: Int, sack: Sack, culprit: Source) -> Bool {
   if sack.receipt.names(culprit) { least_theft <= missing <= most_theft } else { missing == 0 }
 }
 
+spec fn Depot.taken_from(self, at: Int) -> Int {
+  if 0 <= at < @weights.size { @books.sacks[at].honest_weight() - @weights[at] } else { 0 }
+}
+
+// No robbed sack lacks over `limit` more than another.
+pub spec fn Depot.are_thefts_within(self, limit: Int) -> Bool {
+  every i, one in @books.sacks {
+    every j, other in @books.sacks {
+      if one.receipt.names(@culprit) and other.receipt.names(@culprit) {
+        @taken_from(i) - @taken_from(j) <= limit
+      }
+    }
+  }
+}
+
 // `thefts` says what would be taken from each sack, if it came through the culprit.
 pub fn Depot.new(take books: Books, culprit: Source, thefts: [Theft]) -> Depot {
   require books.suspects.has(culprit), thefts.size == books.sacks.size
   claim result.books == books and result.culprit == culprit
+  claim every at, sack in result.books.sacks {
+    if sack.receipt.names(culprit) { result.taken_from(at) == thefts[at] }
+  }
 
   var weights = List<Weight>()
   for at, sack in books.sacks {
