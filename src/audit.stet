@@ -12,6 +12,7 @@ pub type Audit {
   pub readonly weighings: List<Weighing> = [],
   pub readonly accused: Source? = none,
 }
+  claim @depot.books.is_well_listed()
   // The case can be solved within its allowance.
   claim @method.size <= @allowance and is_complete(@depot.books, @method)
   claim is_playable(@depot.books, @method)
@@ -29,7 +30,7 @@ pub data Verdict { accused: Source, culprit: Source, is_won: Bool, solution: Lis
 
 pub fn Audit.new(take depot: Depot, take method: List<Filter>, allowance: Size) -> Audit {
   proved require method.size <= allowance and is_complete(depot.books, method)
-  proved require is_playable(depot.books, method)
+  proved require is_playable(depot.books, method) and depot.books.is_well_listed()
   claim result.allowance == allowance and result.weighings.is_empty() and result.accused is none
 
   Audit { depot, method, allowance }

@@ -154,3 +154,13 @@ pub fn Books.stacks(self, filter: Filter) -> List<Stack> {
 pub fn Books.suspects_in(self, facet: Facet) -> List<Source> {
   @suspects.filter(suspect => suspect.facet() == facet)
 }
+
+// No name is listed twice, and no column of names is empty.
+pub spec fn Books.is_well_listed(self) -> Bool {
+  (every i, one in @suspects {
+    every j, other in @suspects { i == j or one != other }
+  })
+    and every facet: Facet {
+      any suspect in @suspects { suspect.facet() == facet }
+    }
+}

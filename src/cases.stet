@@ -54,7 +54,8 @@ fn write_stack(receipt: Receipt, edit rng: Rng) -> List<Sack> {
 }
 
 fn write_books(breadth: Size, edit rng: Rng) -> Books {
-  claim is_stacked(result.sacks, breadth * 6)
+  require breadth > 0
+  claim is_stacked(result.sacks, breadth * 6) and result.is_well_listed()
 
   sheds = Shed.all[..breadth]
   suppliers = Supplier.all[..breadth]

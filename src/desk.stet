@@ -24,9 +24,11 @@ pub type Desk {
   // The cursor's place among the stacks, or among the sacks of one stack.
   pub receipt_row: Size = 0,
   // The cursor's place among the names.
-  column: Size = 0,
-  row: Size = 0,
+  pub readonly column: Size = 0,
+  pub readonly row: Size = 0,
 }
+  // The cursor is always on a name.
+  claim @column < Facet.all.size and @row < @audit.books().suspects_in(Facet.all[@column]).size
   claim @audit.allowance == @rank.allowance
   claim if @is_showing_solution { @audit.accused is not none }
   // Whatever the player does, it's the same case, and no weighing or accusation is taken back.
@@ -64,16 +66,22 @@ pub fn Desk.weighings(self) -> List<Weighing> {
   steps
 }
 
-fn Desk.names_in_column(self) -> List<Source> { @books().suspects_in(Facet.all[@column]) }
+pub fn Desk.names_in_column(self) -> List<Source> { @books().suspects_in(Facet.all[@column]) }
 
-pub fn Desk.name_at_cursor(self) -> Source { @names_in_column()[@row] }
+pub fn Desk.name_at_cursor(self) -> Source {
+  claim never panics
+  claim @books().suspects.has(result)
+
+  @names_in_column()[@row]
+}
 
 // The cursor wraps around at the edges.
 pub fn Desk.move_cursor(edit self, columns: Int, rows: Int) {
   claim @audit == old @audit
 
-  @column = (@column + columns).floor_mod(Facet.all.size)
-  height = @names_in_column().size
+  column = (@column + columns).floor_mod(Facet.all.size)
+  height = @books().suspects_in(Facet.all[column]).size
+  @column = column
   @row = (min(@row, height - 1) + rows).floor_mod(height)
 }
 
