@@ -2,7 +2,7 @@
 // The depot is private, so the rest of the program can only learn about it from the scales.
 import ./books { Books, Filter }
 import ./depot { Depot }
-import ./evidence { Weighing, explains_all, follow, is_complete, is_playable }
+import ./evidence { Weighing, explains_all, follow, is_complete, is_playable, suspects_left }
 import ./sources { Source }
 
 pub type Audit {
@@ -41,11 +41,26 @@ pub spec fn Audit.is_same_case(self, other: Audit) -> Bool {
   @depot == other.depot and @method == other.method and @allowance == other.allowance
 }
 
+pub spec fn Audit.culprit(self) -> Source { @depot.culprit }
+
 pub spec fn Audit.sum_of_sacks(self, filter: Filter) -> Int { @depot.sum_of_sacks(filter) }
 
 pub spec fn Audit.are_thefts_within(self, limit: Int) -> Bool { @depot.are_thefts_within(limit) }
 
 pub fn Audit.books(self) -> read Books { @depot.books }
+
+// This says nothing about the culprit, since it's found from the books alone.
+pub fn Audit.method(self) -> [Filter] { @method }
+
+// The names that the player's own weighings haven't cleared.
+pub fn Audit.suspects_left(self) -> List<Source> {
+  claim never panics
+  claim result.has(@depot.culprit)
+  claim if evidence.are_weighings_of(@weighings, @method) { result == [@depot.culprit] }
+
+  proof evidence.method_singles_out(@depot.books, @method, @weighings, @depot.culprit)
+  suspects_left(@depot.books, @weighings)
+}
 
 pub fn Audit.weighings_left(self) -> Size { @allowance - @weighings.size }
 

@@ -1,4 +1,4 @@
-import ./evidence { check_method, check_playable, suspects_left }
+import ./evidence { check_method, check_playable }
 import ./samples { small_books, small_method }
 
 fn stack(number: Size) -> Filter { Filter { scope: :stack(number) } }

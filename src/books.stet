@@ -155,12 +155,15 @@ pub fn Books.suspects_in(self, facet: Facet) -> List<Source> {
   @suspects.filter(suspect => suspect.facet() == facet)
 }
 
+pub spec fn are_distinct(names: [Source]) -> Bool {
+  every i, one in names {
+    every j, other in names { i == j or one != other }
+  }
+}
+
 // No name is listed twice, and no column of names is empty.
 pub spec fn Books.is_well_listed(self) -> Bool {
-  (every i, one in @suspects {
-    every j, other in @suspects { i == j or one != other }
-  })
-    and every facet: Facet {
-      any suspect in @suspects { suspect.facet() == facet }
-    }
+  are_distinct(@suspects) and every facet: Facet {
+    any suspect in @suspects { suspect.facet() == facet }
+  }
 }

@@ -1,5 +1,5 @@
 // What follows from the books and the weighings, for someone who doesn't know the culprit.
-import ./books { Books, Filter, Weight }
+import ./books { Books, Filter, Weight, are_distinct }
 import ./depot { Depot, is_explained, least_theft, most_theft }
 import ./sources { Source }
 
@@ -54,7 +54,22 @@ pub fn suspects_left(books: Books, weighings: [Weighing]) -> List<Source> {
     result.has(suspect) == (books.suspects.has(suspect) and explains_all(books, weighings, suspect))
   }
 
-  books.suspects.filter(suspect => weighings.all(weighing => weighing.fits(books, suspect)))
+  claim if books.is_well_listed() { are_distinct(result) }
+  claim every suspect in books.suspects {
+    if books.is_well_listed() and singles_out(books, weighings, suspect) { result == [suspect] }
+  }
+
+  left = books.suspects.filter(suspect => weighings.all(weighing => weighing.fits(books, suspect)))
+  prove if books.is_well_listed() { are_distinct(left) }
+  prove if books.is_well_listed() and left.size > 1 { left[0] != left[1] }
+  left
+}
+
+// The weighings clear everyone else.
+pub spec fn singles_out(books: Books, weighings: [Weighing], culprit: Source) -> Bool {
+  every suspect in books.suspects {
+    explains_all(books, weighings, suspect) == (suspect == culprit)
+  }
 }
 
 pub spec fn explains_all(books: Books, weighings: [Weighing], suspect: Source) -> Bool {
@@ -143,6 +158,23 @@ fn check_tickable(books: Books, filter: Filter) -> Bool {
   }
 
   filter.scope is :depot
+}
+
+// Whoever makes a complete method's weighings is left with just the culprit.
+pub proof fn method_singles_out(
+  books: Books,
+  method: [Filter],
+  weighings: [Weighing],
+  culprit: Source,
+) {
+  require books.suspects.has(culprit),
+    is_complete(books, method),
+    explains_all(books, weighings, culprit)
+  claim if are_weighings_of(weighings, method) { singles_out(books, weighings, culprit) }
+}
+
+pub spec fn are_weighings_of(weighings: [Weighing], method: [Filter]) -> Bool {
+  weighings.size == method.size and every at, filter in method { weighings[at].filter == filter }
 }
 
 pub fn follow(method: [Filter], depot: Depot) -> List<Weighing> {
