@@ -2,7 +2,9 @@
 // The depot is private, so the rest of the program can only learn about it from the scales.
 import ./books { Books, Filter }
 import ./depot { Depot }
-import ./evidence { Weighing, explains_all, follow, is_complete, is_playable, suspects_left }
+import ./evidence {
+  Weighing, explains_all, follow, is_complete, is_playable, singles_out, suspects_left,
+}
 import ./sources { Source }
 
 pub type Audit {
@@ -98,9 +100,9 @@ pub fn Audit.verdict(self) -> Verdict? {
   }
 
   claim if result is some(verdict) {
-    verdict.solution.size <= @allowance and every suspect in @depot.books.suspects {
-      explains_all(@depot.books, verdict.solution, suspect) == (suspect == @depot.culprit)
-    }
+    verdict.solution.size <= @allowance
+      and singles_out(@depot.books, verdict.solution, @depot.culprit)
+      and every step in verdict.solution { step.weight == @depot.sum_of_sacks(step.filter) }
   }
 
   accused = try @accused

@@ -2,7 +2,7 @@
 import ./audit { Audit }
 import ./books { Books, Filter }
 import ./cases { CaseNumber, Rank }
-import ./evidence { Weighing, suspects_left }
+import ./evidence { Weighing, explains_all, singles_out, suspects_left, until_solved }
 import ./sources { Facet, Source }
 
 pub type Dialog = rules | drying_table | accusing(Source) | verdict | leaving
@@ -56,14 +56,19 @@ pub fn Desk.are_names_struck(self) -> Bool { @rank.are_names_struck or @is_close
 
 // The weighings in the notebook. The model solution stops as soon as one suspect is left.
 pub fn Desk.weighings(self) -> List<Weighing> {
-  if not @is_showing_solution { return @audit.weighings }
-  verdict = @audit.verdict() else panic("the solution is only shown for a closed case")
-  var steps = List<Weighing>()
-  for step in verdict.solution {
-    if suspects_left(@books(), steps).size > 1 { steps.push(step) }
+  claim never panics
+  claim if @is_showing_solution {
+    singles_out(@books(), result, @audit.culprit())
+  } else {
+    result == @audit.weighings
   }
 
-  steps
+  claim result.size <= @audit.allowance and explains_all(@books(), result, @audit.culprit())
+  claim every weighing in result { weighing.weight == @audit.sum_of_sacks(weighing.filter) }
+
+  if not @is_showing_solution { return @audit.weighings }
+  verdict = @audit.verdict() else panic("the solution is only shown for a closed case")
+  until_solved(@books(), verdict.solution)
 }
 
 pub fn Desk.names_in_column(self) -> List<Source> { @books().suspects_in(Facet.all[@column]) }
@@ -191,6 +196,13 @@ pub fn Desk.recall(edit self, weighing: Weighing) {
 
 // The clerk strikes out every name that the weighings clear. Without a clerk, the player does it.
 pub fn Desk.struck_names(self) -> List<Source> {
+  claim if @are_names_struck() { not result.has(@audit.culprit()) }
+  claim if @are_names_struck() {
+    every name in @books().suspects {
+      result.has(name) == not explains_all(@books(), @weighings(), name)
+    }
+  }
+
   if not @are_names_struck() { return @pencilled }
   left = suspects_left(@books(), @weighings())
   @books().suspects.filter(name => not left.has(name))

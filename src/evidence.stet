@@ -192,3 +192,26 @@ pub fn follow(method: [Filter], depot: Depot) -> List<Weighing> {
 
   method.map(filter => Weighing { filter, weight: depot.weigh(filter) })
 }
+
+// The first of these weighings, up to the one that leaves a single suspect.
+pub fn until_solved(books: Books, weighings: [Weighing]) -> List<Weighing> {
+  proved require any suspect in books.suspects { explains_all(books, weighings, suspect) }
+  claim never panics
+  claim result.is_prefix_of(weighings)
+  claim every culprit in books.suspects {
+    if singles_out(books, weighings, culprit) { singles_out(books, result, culprit) }
+  }
+
+  // It doesn't go on after that.
+  claim every culprit in books.suspects {
+    if books.is_well_listed() and not result.is_empty() {
+      not singles_out(books, result[..result.size - 1], culprit)
+    }
+  }
+
+  for count in 0..weighings.size {
+    if suspects_left(books, weighings[..count]).size <= 1 { return weighings[..count] }
+  }
+
+  weighings
+}

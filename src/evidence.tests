@@ -63,3 +63,10 @@ test "a complete method finds any culprit, whatever was taken" (thefts: [Theft; 
   robbed = Depot.new(small_books(), culprit, thefts)
   expect suspects_left(small_books(), follow(each_stack(), robbed)) == [culprit]
 }
+
+test "a solution stops at the weighing that leaves one suspect" {
+  (culprit, needed) =
+    each((Source.season(:winter), 4), (Source.supplier(:birch), 3), (Source.shed(:north), 2))
+  weighings = follow(small_method(), Depot.new(small_books(), culprit, [1_50; 7]))
+  expect until_solved(small_books(), weighings) == weighings[..needed]
+}
