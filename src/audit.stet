@@ -109,3 +109,17 @@ pub fn Audit.verdict(self) -> Verdict? {
   culprit = @depot.culprit
   Verdict { accused, culprit, is_won: accused == culprit, solution: follow(@method, @depot) }
 }
+
+pub const most_stars = 3
+
+// Tells a proof from a guess, by what the player's own weighings showed.
+pub fn Audit.stars(self) -> Int {
+  claim 0 <= result <= 3
+  claim (result >= 1) == (@accused == @depot.culprit)
+  claim (result >= 2) == (result >= 1 and singles_out(@depot.books, @weighings, @depot.culprit))
+  claim (result == 3) == (result >= 2 and @weighings.size < @allowance)
+
+  if @accused != @depot.culprit { return 0 }
+  if @suspects_left().size > 1 { return 1 }
+  if @weighings_left() == 0 { 2 } else { most_stars }
+}

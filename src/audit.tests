@@ -36,3 +36,21 @@ test "a wrong accusation closes the case for good" {
   expect not verdict.is_won and verdict.culprit == :supplier(:birch)
   expect suspects_left(audit.books(), verdict.solution) == [verdict.culprit]
 }
+
+test "the stars go by what was proved, and what was left to spare" {
+  // Stacks 2 and 4 are short, and only Birch and Winter handled both. Stack 3 then clears Winter.
+  (weighed, accused, stars) = each(
+    (0, Source.supplier(:birch), 1),
+    (2, Source.supplier(:birch), 1),
+    (3, Source.supplier(:birch), 3),
+    (4, Source.supplier(:birch), 2),
+    (2, Source.season(:winter), 0),
+    (3, Source.season(:winter), 0),
+  )
+
+  var audit = small_audit()
+  for number in [2, 4, 3, 1][..weighed] { audit.weigh(stack(number)) }
+  expect audit.stars() == 0
+  audit.accuse(accused)
+  expect audit.stars() == stars
+}

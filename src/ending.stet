@@ -1,9 +1,8 @@
 // The verdict on a closed case.
 import extra/term_ui as ui
-import ./audit { Audit, Verdict }
+import ./audit { Audit, most_stars }
 import ./books { Filter }
-import ./evidence { suspects_left }
-import ./sources { Facet }
+import ./sources { Facet, Source }
 import ./styles { bad, good }
 import ./wording { full_name }
 
@@ -26,24 +25,24 @@ pub fn show(audit: Audit) {
     }
 
     ui.text("{story(verdict.culprit.facet())} In all, {robbed} sacks were short.")
-    ui.text(appraisal(audit, verdict))
+    ui.text(appraisal(audit, verdict.accused))
   })
 }
 
-// Tells a proof from a guess, by what the player's own weighings showed.
-fn appraisal(audit: Audit, verdict: Verdict) -> Text {
-  left = suspects_left(audit.books(), audit.weighings)
-  if not left.has(verdict.accused) {
-    at = audit.weighings.find_where(weighing => not weighing.fits(audit.books(), verdict.accused))
-    number = 1 + (at else panic("only a weighing clears a suspect"))
-    "☆☆☆  Your own weighing {number} had cleared {full_name(verdict.accused)}."
-  } else if not verdict.is_won {
-    "☆☆☆  An unlucky guess: your weighings left {left.size} suspects."
-  } else if left.size > 1 {
-    "★☆☆  A lucky guess: your weighings left {left.size} suspects."
-  } else if audit.weighings_left() == 0 {
-    "★★☆  Proved beyond doubt, with no weighings to spare."
-  } else {
-    "★★★  Proved beyond doubt, with {audit.weighings_left().with_noun("weighing", "weighings")} to spare."
+fn appraisal(audit: Audit, accused: Source) -> Text {
+  stars = audit.stars()
+  left = audit.suspects_left()
+  remark: Text = match stars {
+    0 if not left.has(accused) => {
+      at = audit.weighings.find_where(weighing => not weighing.fits(audit.books(), accused))
+      number = 1 + (at else panic("only a weighing clears a suspect"))
+      "Your own weighing {number} had cleared {full_name(accused)}."
+    }
+    0 => "An unlucky guess: your weighings left {left.size} suspects."
+    1 => "A lucky guess: your weighings left {left.size} suspects."
+    2 => "Proved beyond doubt, with no weighings to spare."
+    else => "Proved beyond doubt, with {audit.weighings_left().with_noun("weighing", "weighings")} to spare."
   }
+
+  "{"★".repeat(stars)}{"☆".repeat(most_stars - stars)}  {remark}"
 }

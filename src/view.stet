@@ -4,7 +4,6 @@ import extra/tui { Run }
 import ./browser
 import ./desk { Desk }
 import ./dialogs
-import ./evidence { suspects_left }
 import ./notebook
 import ./sources { Source }
 import ./styles { accent, bad, faint, good, strong }
@@ -95,7 +94,7 @@ fn advice(desk: Desk) {
 // Only a clerk points this out.
 fn last_suspect(desk: Desk) -> Source? {
   if desk.is_closed() or not desk.are_names_struck() { return none }
-  if suspects_left(desk.books(), desk.audit.weighings) is [name] { name } else { none }
+  if desk.audit.suspects_left() is [name] { name } else { none }
 }
 
 fn next_step(desk: Desk) -> Text {

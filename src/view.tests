@@ -124,8 +124,8 @@ test "the verdict tells a proof from a guess" {
 
 test "the verdict explains a wrong accusation" {
   expect screen_after("lay").contains("You've wronged Farmer Abbot. It was the River shed.")
-  expect screen_after(" wjjay").contains("An unlucky guess: your weighings left 2 suspects.")
-  expect screen_after(" way").contains("Your own weighing 1 had cleared the North shed.")
+  expect screen_after(" wjjay").contains("☆☆☆  An unlucky guess: your weighings left 2 suspects.")
+  expect screen_after(" way").contains("☆☆☆  Your own weighing 1 had cleared the North shed.")
 }
 
 test "an accusation can be taken back before it's confirmed" {
