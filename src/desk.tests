@@ -1,6 +1,7 @@
 // These press keys at random, and check the rules that have to hold whatever the player does.
 import extra/term_ui as ui
-import ./depot { Depot }
+import extra/tui { Frame, Run }
+import ./depot { Depot, Theft }
 import ./evidence { check_method, check_playable }
 import ./view
 
@@ -34,24 +35,22 @@ table Press  | bytes: Str {
 
 type Presses = List<Press> where it.size <= 60
 
-fn press(edit session: ui.Session, edit desk: Desk, keys: Str) -> Text {
+fn press(edit session: ui.Session, edit desk: Desk, keys: Str) -> Frame {
   session.send_keys(keys, uses_alt: false)
-  session
-    .render((edit provider) => with ui.View = edit provider { _ = view.show(edit desk) })
-    .text()
+  session.render((edit provider) => with ui.View = edit provider { _ = view.show(edit desk) })
 }
 
-// The same books and allowance, with another culprit.
-fn Desk.robbed_by(self, culprit: Source) -> Desk {
-  var closed = copy @audit
-  closed.accuse(culprit)
-  method = (closed.verdict() else panic("it's closed")).solution.map(step => step.filter)
-  robbed = Depot.new(@books(), culprit, List.filled(@books().sacks.size, depot.Theft(1_50)))
+// The same books and allowance, with another culprit. `taken` says what each sack would lack.
+fn Desk.robbed_by(self, culprit: Source, taken: [Theft]) -> Desk {
+  method = copy @audit.method()
+  robbed = Depot.new(@books(), culprit, taken)
   if not check_method(robbed.books, method) { panic("a method depends only on the books") }
   if not check_playable(robbed.books, method) { panic("a method depends only on the books") }
   if method.size > @audit.allowance { panic("a method fits its allowance") }
   Desk { ..self, audit: Audit.new(robbed, method, @audit.allowance) }
 }
+
+fn Desk.even_thefts(self, theft: Theft) -> List<Theft> { List.filled(@books().sacks.size, theft) }
 
 test "only w spends a weighing, and only y closes the case" (presses: Presses, is_closed: Bool) {
   set_time_limit(120s)
@@ -69,13 +68,80 @@ test "only w spends a weighing, and only y closes the case" (presses: Presses, i
   }
 }
 
-test "until something is weighed, the screen is the same whoever is guilty" (presses: Presses) {
+// Everything that the player can see, with its colors and the terminal's cursor.
+fn look(edit session: ui.Session, edit desk: Desk, keys: Str) -> (List<List<Run>>, (Int, Int)?) {
+  frame = press(edit session, edit desk, keys)
+  (frame.runs(), frame.cursor)
+}
+
+fn Desk.after_weighing(take self) -> List<Weighing> {
+  @weigh()
+  @audit.weighings
+}
+
+test "until the scales differ, the screen is the same whoever is guilty" (
+  rank: Rank,
+  culprit: u8,
+  theft: Theft,
+  presses: Presses,
+) {
   set_time_limit(120s)
-  var desk = Desk.new(:apprentice, 1), session = ui.Session.new((80, 24))
-  var other = desk.robbed_by(:cart(:blue)), other_session = ui.Session.new((80, 24))
-  for key in presses.filter(key => key is not :weigh | :yes) {
-    expect press(edit session, edit desk, key.bytes)
-      == press(edit other_session, edit other, key.bytes)
+  var desk = Desk.new(rank, 1), session = ui.Session.new((80, 24))
+  suspects = desk.books().suspects
+  var other = desk.robbed_by(suspects[culprit % suspects.size], desk.even_thefts(theft))
+  var other_session = ui.Session.new((80, 24))
+  for key in presses {
+    if key is :weigh and desk.after_weighing() != other.after_weighing() { continue }
+    if key is :yes and desk.dialog is some(:accusing(_)) { continue }
+    expect look(edit session, edit desk, key.bytes)
+      == look(edit other_session, edit other, key.bytes)
+  }
+}
+
+// Thefts by which this suspect would give the same readings. The groups mustn't share any sacks.
+fn Desk.matching_thefts(self, suspect: Source) -> List<Theft> {
+  var thefts = @even_thefts(1_00)
+  for weighing in @audit.weighings {
+    var shortage = weighing.shortage(@books()), robbed = @books().count(weighing.filter, suspect)
+    for at, sack in @books().sacks {
+      if weighing.filter.selects(sack) and sack.receipt.names(suspect) {
+        thefts[at] = Theft(shortage / robbed)
+        shortage -= thefts[at]
+        robbed -= 1
+      }
+    }
+  }
+
+  thefts
+}
+
+// Visits each page and box that an open case has, and tries a refused weighing and the solution.
+const tour = ["", "w", "d", "d1", "x", "s", "\t", "\r", "\r", "\ta", "n?", "?q", "nc"]
+
+fn Desk.screens(take self, keys: Str) -> List<(List<List<Run>>, (Int, Int)?)> {
+  var session = ui.Session.new((80, 24))
+  _ = press(edit session, edit self, keys)
+  tour.map(step => look(edit session, edit self, step))
+}
+
+// Random keys seldom give two culprits the same shortage, so here the thefts are made to match.
+test "the screen is the same for every suspect that the weighings leave" {
+  set_time_limit(120s)
+  dealt = Desk.new(each(Rank.all), 12)
+  keys = each(
+    "w",                                         // the whole depot
+    "l w",                                       // a supplier
+    "ll wcj w",                                  // two seasons
+    "\t\r\rw\x1bj\rw\x1b\x1bj\r\rw\x1bj\rwc\t",  // single sacks, until the allowance is spent
+  )
+
+  var weighed = copy dealt, session = ui.Session.new((80, 24))
+  _ = press(edit session, edit weighed, keys)
+  left = weighed.audit.suspects_left()
+  expect not weighed.audit.weighings.is_empty() and left.size > 1
+  screens = dealt.screens(keys)
+  for suspect in left {
+    expect dealt.robbed_by(suspect, weighed.matching_thefts(suspect)).screens(keys) == screens
   }
 }
 
@@ -91,7 +157,7 @@ test "the model solution can be ticked and weighed, and it wins whoever is guilt
   closed.accuse(:cart(:red))
   steps = (closed.verdict() else panic("it's closed")).solution
   for culprit in dealt.books().suspects {
-    var desk = dealt.robbed_by(culprit), session = ui.Session.new((80, 24))
+    var desk = dealt.robbed_by(culprit, dealt.even_thefts(1_50)), session = ui.Session.new((80, 24))
     for step in steps {
       for name in step.filter.ticked {
         desk.move_to(name)
@@ -103,6 +169,6 @@ test "the model solution can be ticked and weighed, and it wins whoever is guilt
 
     expect suspects_left(desk.books(), desk.audit.weighings) == [culprit]
     desk.move_to(culprit)
-    expect press(edit session, edit desk, "ay").contains("Proved beyond doubt")
+    expect press(edit session, edit desk, "ay").text().contains("Proved beyond doubt")
   }
 }
