@@ -7,6 +7,8 @@ import ./sources { Facet, Source }
 import ./styles { faint }
 
 pub fn show(edit desk: Desk) {
+  claim desk.audit == old desk.audit
+
   title = if not desk.is_at_receipts {
     "The books"
   } else if desk.filter.scope is :depot {

@@ -8,6 +8,11 @@ import ./wording
 
 // Returns true if the player gives up the case.
 pub fn show(edit desk: Desk, dialog: Dialog) -> Bool {
+  claim desk.audit.weighings == old desk.audit.weighings
+
+  // Only the name in the question can be accused.
+  claim desk.audit == old desk.audit or (dialog is :accusing(name) and desk.audit.accused == name)
+
   match dialog {
     :rules => if page("How to play", '?', () => rules.show()) { desk.dialog = none }
     :drying_table => if page("The drying table", 'd', () => drying.show(desk)) {

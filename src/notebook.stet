@@ -8,6 +8,8 @@ import ./wording { exact_kilos, kilos, theft_range }
 
 // There's a row for each weighing in the allowance, so the screen doesn't shift as they're spent.
 pub fn show(edit desk: Desk) {
+  claim desk.audit == old desk.audit
+
   weighings = desk.weighings()
   title = if desk.is_showing_solution { "A model solution, in kg" } else { "Your weighings, in kg" }
   ui.panel(title, padding: (1, 0), border_style: faint, () => {

@@ -13,6 +13,13 @@ import ./yard
 pub type Request = stay | next_case | leave
 
 pub fn show(edit desk: Desk) -> Request {
+  claim desk.audit.is_same_case(old desk.audit)
+
+  // Browsing is free: only w spends a weighing, and only y makes an accusation.
+  claim desk.audit.weighings == old desk.audit.weighings or ui.is_pressed(:char('w')) returned true
+  claim desk.audit.weighings.size <= old desk.audit.weighings.size + 1
+  claim desk.audit.accused == old desk.audit.accused or ui.is_pressed(:char('y')) returned true
+
   ui.intercept_keys(_ => {
     desk.notice.clear()
     false
