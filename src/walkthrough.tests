@@ -1,4 +1,6 @@
+import extra/term_ui as ui
 import ./cases { Rank }
+import ./view
 
 test "the walkthrough wins a dealt case" (number: cases.CaseNumber) {
   set_time_limit(120s)
@@ -13,4 +15,107 @@ test "the cursor reaches every name, at every rank" {
     move_to(edit desk, name)
     expect desk.name_at_cursor() == name
   }
+}
+
+// The proof stops at the desk's methods. This player has only the keys, the smallest screen and a
+// pencil, and uses none of the game's arithmetic.
+type Player { desk: Desk, session: ui.Session, column: Int = 0, row: Int = 0 }
+
+// A name as the books show it, with its number of selected sacks.
+data Entry { title: Text, column: Int, row: Int, sacks: Int }
+
+fn Player.press(edit self, keys: Str) -> Text {
+  @session.send_keys(keys, uses_alt: false)
+  @session
+    .render((edit provider) => with ui.View = edit provider { _ = view.show(edit @desk) })
+    .text()
+}
+
+fn read_entries(screen: Str) -> List<Entry> {
+  var entries = List<Entry>()
+  for row, line in screen.lines().filter(line => line.contains("] ") or line.contains("]×")) {
+    chars = line.char_list()
+    for column in 0..4 {
+      cell = chars[6 + 19 * column..18 + 19 * column].map(char => "{char}").join("")
+      [title, sacks] = cell.words().list() else continue
+      entries.push(Entry {
+        title,
+        column,
+        row,
+        sacks: if sacks == "·" { 0 } else { figure(sacks) },
+      })
+    }
+  }
+
+  entries
+}
+
+// Reads the digits alone, so "1,234.05" kg is 123405 hundredths.
+fn figure(text: Str) -> Int {
+  text.replace(",", "").replace(".", "").trim_suffix("%").to_int()
+    else panic("{text} isn't a figure")
+}
+
+// The words that come after `start` on the screen.
+fn words_after(screen: Str, start: Str) -> List<Str> {
+  (screen.cut_text(start).1 else panic("the screen doesn't show {start}")).words().list()
+}
+
+fn read_drying(drying_table: Str) -> Int {
+  ["10 months", "7 months", "4 months", "1 month"].sum(age => {
+    words = words_after(drying_table, age)
+    figure(words[0]) * figure(words[1])
+  })
+}
+
+// The keys that take the cursor to a name, by way of the top row.
+fn Player.keys_to(edit self, entries: [Entry], title: Str) -> Text {
+  entry = entries.first_where(entry => entry.title == title) else panic("{title} isn't listed")
+  keys =
+    "k".repeat(@row) + "l".repeat((entry.column - @column).floor_mod(4)) + "j".repeat(entry.row)
+  (@column, @row) = (entry.column, entry.row)
+  keys
+}
+
+fn solve_from_screen(rank: Rank, number: cases.CaseNumber) {
+  var player = Player { desk: Desk.new(rank, number), session: ui.Session.new((80, 24)) }
+  entries = read_entries(player.press(""))
+  var left = entries.map(entry => entry.title)
+  for filter in copy player.desk.audit.method() {
+    var keys = "c"
+    for name in filter.ticked { keys.add(player.keys_to(entries, name.title()) + " ") }
+    weighed = player.press(keys + "w")
+    drying_table = player.press("d")
+    _ = player.press("d")
+
+    drying = read_drying(drying_table)
+    short = figure(words_after(drying_table, "sacks had lost")[0]) - drying
+    for entry in read_entries(weighed) {
+      if not (1_00 * entry.sacks <= short <= 2_00 * entry.sacks) {
+        left.retain(name => name != entry.title)
+      }
+    }
+
+    // The clerk, if there is one, has to agree with the pencil.
+    if rank.is_drying_worked_out {
+      line = (words_after(weighed, "▸").split_where(word => word.ends_with("%")))[1]
+      expect figure(line[0]) == drying
+      expect if short == 0 { line[1] == "none" } else { figure(line[1]) == short }
+    }
+
+    if rank.are_names_struck { expect weighed.count("×") == entries.size - left.size }
+  }
+
+  expect left.size == 1
+  verdict = player.press(player.keys_to(entries, left[0]) + "ay")
+  expect verdict.contains("You're right") and verdict.contains("Proved beyond doubt")
+
+  // The model solution clears everyone else too.
+  solution = player.press("\rs")
+  expect solution.count("×") == entries.size - 1 and solution.contains("] {left[0]}")
+}
+
+test "a case is won by the keys, from what the screen shows" {
+  set_time_limit(120s)
+  solve_from_screen(each(Rank.all), each(1..=8))
 }
