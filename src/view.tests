@@ -170,3 +170,48 @@ test "the list of stacks says what a weighing would take" {
 test "among the stacks, a turns back to the names without accusing one" {
   expect screen_after("\ta") == screen_after("")
 }
+
+// The words of a line among the receipts that's about this stack.
+fn receipt_line(screen: Str, stack: Int, skipped: Size = 0) -> List<Text> {
+  unframed = screen.replace("│", " ").replace("┃", " ")  // The second is a scroll bar.
+  lines = unframed.lines().map(line => line.words().map(word => "{word}"))
+  lines.filter(words => words.size == 7 and words[0] == "{stack}")[skipped]
+}
+
+test "the receipts show each stack's names, sacks and booked weight, and then each sack's" {
+  var desk = Desk.new(:apprentice, 1)
+  stack = each(1..=6)
+  sacks = desk.books().sacks.filter(sack => sack.receipt.stack == stack)
+  receipt = sacks[0].receipt
+  names =
+    "{receipt.shed.title} {receipt.supplier.title} {receipt.season.title} {receipt.cart.title}"
+  stacks = play(edit desk, " \t{"j".repeat(stack - 1)}").text()
+  expect receipt_line(stacks, stack).join(" ")
+    == "{stack} {names} {sacks.size} {sacks.sum(sack => Int(sack.kilos))}"
+  opened = play(edit desk, "\r").text()
+  for at in 0..2 {
+    expect receipt_line(opened, stack, at).join(" ") == "{stack} {names} {at + 1} {sacks[at].kilos}"
+  }
+}
+
+test "the drying table works out each season, and the whole group" {
+  lines = screen_after("d").lines().map(line => line.words().list().join(" "))
+  books = copy Desk.new(:apprentice, 1).books()
+  var total = 0
+  for (season, rate) in [("Spring", 6), ("Summer", 5), ("Autumn", 3), ("Winter", 1)] {
+    sacks = books.sacks.filter(sack => sack.receipt.season.title == season)
+    kilos = sacks.sum(sack => Int(sack.kilos))
+    figures = "{rate}% {kilos.with_commas()} {wording.exact_kilos(kilos * rate)}"
+    expect lines.any(line => line.contains(season) and line.contains(figures))
+    total += kilos * rate
+  }
+
+  expect lines.any(line => line.contains("In all 6,509 {wording.exact_kilos(total)}"))
+}
+
+test "the picture lights just the selected stacks" {
+  (keys, stacks) = each(("", 18), ("j ", 6), ("j \t\r", 1), ("l ll ", 0))
+  var desk = Desk.new(:apprentice, 1)
+  lit = play(edit desk, keys).runs()[2].filter(run => not run.style.dim)
+  expect lit.sum(run => run.text.replace(" ", "").char_count()) == stacks
+}
