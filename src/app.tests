@@ -42,3 +42,17 @@ test "a terminal that's too small takes no keys, and the case waits" {
   session.resize((80, 24))
   expect render(edit session, edit game).text() == before
 }
+
+test "on a terminal that's too small, q quits even an open case" {
+  var game = App.new(), session = ui.Session.new((80, 24))
+  session.send_keys("\r")
+  _ = render(edit session, edit game)
+  session.resize((79, 24))
+  session.send_keys("q")
+  _ = render(edit session, edit game)
+  expect session.has_quit()
+}
+
+test "the next case is at the same rank" {
+  expect screen_after("j\ray\rn").contains("Auditor, case")
+}

@@ -135,4 +135,8 @@ pub fn deal(rank: Rank, number: CaseNumber) -> Audit {
 }
 
 // Four digits are easy to pass on to a friend.
-pub fn random_number() -> CaseNumber { 1 + Random.below(9999) }
+pub fn random_number() -> CaseNumber {
+  claim result <= 9999
+
+  1 + Random.below(9999)
+}

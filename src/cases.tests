@@ -27,6 +27,13 @@ test "a case's number means the same case in every version" {
   expect verdict.culprit.title() == culprit and verdict.solution[0].weight == first_weight
 }
 
+test "each rank has the suspects and the weighings that README.md gives" {
+  (rank, suspects, weighings) =
+    each((Rank.apprentice, 13, 4), (Rank.auditor, 19, 4), (Rank.inspector, 25, 3))
+  audit = deal(rank, 1)
+  expect audit.books().suspects.size == suspects and audit.weighings_left() == weighings
+}
+
 test "a case is won by making its method's weighings, and naming who is left" {
   set_time_limit(120s)
   var audit = deal(each(Rank.all), each(1, 2, 3, 4, 5, 6, 7, 8, 9999, Int.max_value()))

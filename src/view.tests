@@ -1,5 +1,6 @@
 // These play Apprentice case 1 with no terminal. Its source is the River shed.
 import extra/tui { Frame }
+import ./evidence
 
 const down = "\x1b[B"
 const left = "\x1b[D"
@@ -214,4 +215,36 @@ test "the picture lights just the selected stacks" {
   var desk = Desk.new(:apprentice, 1)
   lit = play(edit desk, keys).runs()[2].filter(run => not run.style.dim)
   expect lit.sum(run => run.text.replace(" ", "").char_count()) == stacks
+}
+
+test "a weighing's number selects a stack or a sack again" {
+  expect screen_after("\t\rwc1").contains("Selected: Stack 1 ")
+  expect screen_after("\t\r\rwc1").contains("Selected: Stack 1, sack 1 ")
+}
+
+test "without a clerk to strike out names, nobody points out the last suspect" {
+  var desk = Desk.new(each(:auditor, :inspector), 1)
+  for filter in copy desk.audit.method() {
+    desk.recall(evidence.Weighing { filter, weight: 0 })  // This only selects the group.
+    desk.weigh()
+  }
+
+  expect desk.audit.suspects_left().size == 1
+  expect not play(edit desk, "").text().contains("is left")
+}
+
+test "once the case is closed, an Inspector has the clerk too" {
+  var desk = Desk.new(:inspector, 1)
+  screen = play(edit desk, " l way\r").text()
+  expect screen.contains("29.39  6.8%   13.02   16.37") and screen.contains("×River")
+}
+
+test "the verdict counts the source's sacks, whoever was accused" {
+  expect screen_after("j ").contains("28 sacks, booked")
+  expect screen_after(each("ay", "jay"))
+    .replace("│", " ")
+    .words()
+    .list()
+    .join(" ")
+    .contains("In all, 28 sacks were short.")
 }
