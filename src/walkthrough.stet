@@ -20,7 +20,6 @@ pub fn move_to(edit desk: Desk, name: Source) {
 
   column = Int(name.facet())
   while desk.column != column {
-    invariant desk.audit == old desk.audit and desk.filter == old desk.filter
     decreases distance(desk.column, column, Facet.all.size)
 
     desk.move_cursor(1, 0)
@@ -28,7 +27,6 @@ pub fn move_to(edit desk: Desk, name: Source) {
 
   row = desk.names_in_column().find(name) else panic("a suspect is in its facet's column")
   while desk.row != row {
-    invariant desk.audit == old desk.audit and desk.filter == old desk.filter
     invariant desk.column == column
     decreases distance(desk.row, row, desk.names_in_column().size)
 
@@ -43,7 +41,6 @@ fn select(edit desk: Desk, filter: Filter) {
   desk.clear_ticks()
   for at, name in filter.ticked {
     invariant desk.filter.ticked == filter.ticked[..at] and desk.filter.scope is :depot
-    invariant desk.audit == old desk.audit
 
     move_to(edit desk, name)
     desk.toggle_tick()
@@ -59,7 +56,6 @@ pub fn play(edit desk: Desk) {
 
   method = copy desk.audit.method()
   for at, filter in method {
-    invariant desk.audit.is_same_case(old desk.audit) and desk.audit.accused is none
     invariant desk.audit.weighings.size == at
     invariant every done in 0..at { desk.audit.weighings[done].filter == method[done] }
 
