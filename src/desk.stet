@@ -63,6 +63,10 @@ pub fn Desk.weighings(self) -> List<Weighing> {
     result == @audit.weighings
   }
 
+  claim if @is_showing_solution and not result.is_empty() {
+    not singles_out(@books(), result[..result.size - 1], @audit.culprit())
+  }
+
   claim result.size <= @audit.allowance and explains_all(@books(), result, @audit.culprit())
   claim every weighing in result { weighing.weight == @audit.sum_of_sacks(weighing.filter) }
 
