@@ -22,6 +22,7 @@
 - A right answer earns one star if the player's weighings left other suspects, two if they left none, and three if there was also a weighing to spare. Each weighing is judged by itself, so an answer that's found by comparing the sizes of two shortages may count as a guess.
 - Once a case is closed, every rank has the clerk, and the picture marks the short stacks. The model solution stops as soon as one suspect is left.
 - `--case` without `--rank` starts an Apprentice case. A random case has a number from 1 to 9999.
+- A rank and a number deal the same case in every version, since players pass them on.
 - Nothing is saved. Leaving an open case asks first, but Ctrl-C doesn't, and exits with 130.
 - On a terminal that's too small, the case waits, and `q` quits the program.
 - Among the stacks or sacks, `a` turns back to the names, since only a name can be accused.

@@ -29,17 +29,32 @@ Tick names to select a group of sacks, and weigh it. Then take off the drying. I
 | Inspector | 25 | 3 | stays home |
 
 ## What's proved
-- A weighing gives exactly the sum of the selected sacks, and no sack changes during a case.
-- Once drying is taken off, a group lacks 1 to 2 kg for each of its sacks that came through the source, and nothing else. So the weighings never clear the source.
-- The scales take one weighing from the allowance each time, and refuse only when it's spent or the case is closed. Moving, ticking, drilling down, striking out and seeing the solution cost nothing.
-- Only the first accusation counts, and it wins exactly when it names the source.
-- If a list of weighings tells every pair of suspects apart, it leaves just the source, whoever that is and however much they took.
+**The sacks**
+- A weighing gives exactly the sum of the selected sacks, and no sack changes during a case. A sack is selected if its name is ticked in each column that has ticks, and it's within the open stack or sack, if there is one.
+- An honest sack has lost exactly 6, 5, 3 or 1% of its booked weight, by its season. Once that's taken off, a group lacks 1 to 2 kg for each of its sacks that came through the source, and nothing else. So the weighings never clear the source.
+- Each shed has six stacks of 2 to 12 sacks, and a case's thefts are within 0.2 kg of each other.
+
+**The desk**
+- The desk weighs just the selected sacks, for one weighing. It refuses, at no cost, exactly when the case is closed, the allowance is spent, the group is empty, or those very sacks have been weighed.
+- During a case, only `w` spends a weighing and only `y` makes an accusation. Neither can be taken back.
+- The desk accuses the name that you were asked about. Only the first accusation counts, there's no verdict before it, and it wins exactly when it names the source.
+- A wrong answer earns no stars. A right one earns one if your weighings left other suspects, two if they left none, and three if there was also a weighing to spare.
+
+**Solving a case**
+- Every case that's dealt can be won within its allowance, whoever is guilty and however much they took. A walkthrough moves the cursor, ticks and weighs each group of a fixed list, and accuses the one name that's left. It always finishes, the desk refuses none of its weighings, and it names the source.
+- The model solution has true weights, leaves just the source, and stops as soon as it does.
+- The clerk's Drying and Short add up to Lost, and the range of robbed sacks is exact. The clerk strikes out just the names that the notebook's weighings clear.
+
+These proofs stop at the desk's actions and figures, and don't cover how they're drawn. Of the keys, they say only what's above. They don't rule out a crash on a screen.
 
 ## What's checked on every deal
-A case is dealt only if such a list has been found within its allowance, from the books alone. It's proved that no case skips this check. That dealing finds one, and so finishes, is only tested.
+A case is dealt only if the walkthrough's list has been found, from the books alone. The list has to fit the allowance and tell every pair of suspects apart, and its groups have to be tickable, not empty and all different. It's proved that no case skips this check. That dealing finds a list, and so finishes, is only tested.
 
 ## What's only tested
-Which sacks a filter selects, the drying arithmetic, which key does what, and everything on the screen, including that it doesn't give the source away. So is the refusal to spend a weighing on an empty group or on the same sacks twice.
+- **The screen doesn't give the source away.** Culprits who give the same readings give the same screen, colors included, before and after weighings. That's tried at every rank, by random keys and by a tour of the pages. The limits in package.stet also say which modules may weigh or accuse.
+- **The keys and the screen are enough to win.** A test player solves eight cases of each rank by real keys, with its own sums on the figures that it reads from the screen.
+- **Dealing is fair.** Every suspect is about equally likely to be the source. Three cases are pinned, to notice a change in what a number deals.
+- What each key does, drilling down, the receipts, the picture and all the wording.
 
 ## The code
 | In src/ | What it has |
@@ -48,4 +63,5 @@ Which sacks a filter selects, the drying arithmetic, which key does what, and ev
 | depot, audit | The true weights, the allowance and the verdict |
 | evidence, planner, cases | What a weighing shows, the search for a solution, and dealing |
 | desk | What's selected, and what the player can do |
+| walkthrough | The proof that any case can be won at the desk. The game doesn't call it |
 | main, app, view and the rest | The screens and their keys |
