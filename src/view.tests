@@ -129,6 +129,15 @@ test "the verdict explains a wrong accusation" {
   expect screen_after(" way").contains("☆☆☆  Your own weighing 1 had cleared the North shed.")
 }
 
+// The whole depot lacks 71.07 kg, and so do the Green cart's sacks. Either weighing would fit
+// Abbot, but together they show that nothing is missing from his sacks on the other carts.
+test "an answer that's found by comparing two weighings is a proof" {
+  var desk = Desk.new(:apprentice, 3)
+  weighed = play(edit desk, "whjj w").text()
+  expect weighed.count("71.07 │") == 2 and weighed.contains("×Abbot")
+  expect play(edit desk, "ay").text().contains("★★★  Proved beyond doubt")
+}
+
 test "an accusation can be taken back before it's confirmed" {
   screen = screen_after("a{each("n", "\x1b")}w")
   expect screen.contains("3 weighings left") and not screen.contains("It was")
