@@ -1,5 +1,9 @@
+import arrays
+import random
+import ./books { Receipt, Sack }
 import ./depot { Theft }
 import ./samples { small_books, small_method, ticking }
+import ./sources { Shed }
 
 fn left_after(take filter: Filter, weight: Weight) -> List<Str> {
   suspects_left(small_books(), [Weighing { filter, weight }]).map(suspect => suspect.title())
@@ -69,4 +73,86 @@ test "a solution stops at the weighing that leaves one suspect" {
     each((Source.season(:winter), 4), (Source.supplier(:birch), 3), (Source.shed(:north), 2))
   weighings = follow(small_method(), Depot.new(small_books(), culprit, [1_50; 7]))
   expect until_solved(small_books(), weighings) == weighings[..needed]
+}
+
+// Which of four weighings a sack is in.
+type Groups = [Bool; 4]
+
+// Whether the Red cart is still a suspect, if it brought these sacks and the weighings lack this
+// many kilograms. Each sack is in a shed of its own, so that ticks can select any of them.
+fn is_red_left(sacks: [Groups], shortages: [Int]) -> Bool {
+  var books = Books { suspects: [:cart(:red)], sacks: [] }, weighings = List<Weighing>()
+  for at in 0..sacks.size {
+    receipt = Receipt {
+      stack: at + 1,
+      shed: Shed.all[at],
+      supplier: :abbot,
+      season: :spring,
+      cart: :red,
+    }
+
+    books.sacks.push(Sack { receipt, number: 1, kilos: 50 })
+  }
+
+  for group, shortage in shortages {
+    var filter = ticking([:shed(:long)])  // It's empty, but no ticks would select everything.
+    for at, sack in sacks {
+      if sack[group] { filter.toggle(:shed(Shed.all[at])) }
+    }
+
+    weighings.push(Weighing { filter, weight: 47_00 * books.group(filter).size - 1_00 * shortage })
+  }
+
+  not suspects_left(books, weighings).is_empty()
+}
+
+// The slow model tries every theft from every sack, in sixths of a kilogram. That's fine enough,
+// since solving for the thefts in four weighings only ever divides by 2 or 3.
+fn can_be_stolen(sacks: [Groups], sixths: [Int]) -> Bool {
+  sack = sacks.first() else return sixths.all(shortage => shortage == 0)
+  for theft in 6..=12 {
+    rest = List.filled_by(sixths.size, at => if sack[at] { sixths[at] - theft } else { sixths[at] })
+    if rest.all(shortage => shortage >= 0) and can_be_stolen(sacks[1..], rest) { return true }
+  }
+
+  false
+}
+
+test "a suspect is left exactly when its thefts could give all the readings" (seed: Int) {
+  var rng = random.new(seed)
+  for _ in 0..20 {
+    sacks = List.filled_by(rng.between(0, 5), _ => arrays.map([0; 4], _ => rng.below(2) == 0))
+
+    // Most of the shortages are possible by themselves.
+    shortages = List.filled_by(rng.between(0, 4), group => {
+      count = sacks.count(sack => sack[group])
+      margin = if rng.below(4) == 0 { 1 } else { 0 }
+      rng.between(max(count - margin, 0), 2 * count + margin)
+    })
+
+    expect is_red_left(sacks, shortages) == can_be_stolen(sacks, shortages.map(kilos => 6 * kilos))
+  }
+}
+
+test "it can take three weighings to clear a suspect, or four with one counted twice" {
+  (sacks, shortages): (List<Groups>, List<Int>) = each(
+    // The first group is the other two together, but lacks more than they do.
+    (
+      [
+        [true, true, false, false],
+        [true, false, true, false],
+        [true, true, false, false],
+        [true, false, true, false],
+      ],
+      [6, 2, 3],
+    ),
+    // The last three groups hold each of the first one's sacks twice, but don't lack twice as much.
+    (
+      [[true, true, true, false], [true, true, false, true], [true, false, true, true]],
+      [4, 3, 3, 3],
+    ),
+  )
+
+  expect not can_be_stolen(sacks, shortages.map(kilos => 6 * kilos))
+  expect not is_red_left(sacks, shortages)
 }
