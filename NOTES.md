@@ -19,7 +19,8 @@
 - Every suspect is equally likely to be the source. Within a case, the thefts are within 0.2 kg of each other.
 - A column with no ticks selects everything. Changing a tick closes any open stack or sack.
 - Weighing an empty group, or exactly the sacks of an earlier weighing, is refused and costs nothing.
-- A right answer earns one star if the player's weighings left other suspects, two if they left none, and three if there was also a weighing to spare. Each weighing is judged by itself, so an answer that's found by comparing the sizes of two shortages may count as a guess.
+- A name is cleared when no thefts of 1 to 2 kg from its sacks would give all the readings together. The clerk, the stars and the model solution all go by that.
+- A right answer earns one star if the player's weighings left other suspects, two if they left none, and three if there was also a weighing to spare.
 - Once a case is closed, every rank has the clerk, and the picture marks the short stacks. The model solution stops as soon as one suspect is left.
 - `--case` without `--rank` starts an Apprentice case. A random case has a number from 1 to 9999.
 - A rank and a number deal the same case in every version, since players pass them on.

@@ -9,7 +9,7 @@ A game for the terminal. The books at a grain depot say one weight, and the scal
 It needs a terminal of at least 80 by 24.
 
 ## Playing
-Tick names to select a group of sacks, and weigh it. Then take off the drying. If nothing is missing, every name in the group is innocent. If 20 kg is missing, the source has 10 to 20 sacks in the group, and the books show who does. You get one accusation.
+Tick names to select a group of sacks, and weigh it. Then take off the drying. If nothing is missing, every name in the group is innocent. If 20 kg is missing, the source has 10 to 20 sacks in the group, and the books show who does. Weighings can be compared too: what the depot lacks, less what one shed lacks, is missing from the other sheds. You get one accusation.
 
 | Key | What it does |
 |-|-|
@@ -45,6 +45,8 @@ Tick names to select a group of sacks, and weigh it. Then take off the drying. I
 - The model solution has true weights, leaves just the source, and stops as soon as it does.
 - The clerk's Drying and Short add up to Lost, and the range of robbed sacks is exact. The clerk strikes out just the names that the notebook's weighings clear.
 
+Here the weighings clear a name if its sacks couldn't account for one of the shortages, or for some sum or difference of them, with each counted up to twice. That no other reasoning would clear more is only tested.
+
 These proofs stop at the desk's actions and figures, and don't cover how they're drawn. Of the keys, they say only what's above. They don't rule out a crash on a screen.
 
 ## What's checked on every deal
@@ -52,6 +54,7 @@ A case is dealt only if the walkthrough's list has been found, from the books al
 
 ## What's only tested
 - **The screen doesn't give the source away.** Culprits who give the same readings give the same screen, colors included, before and after weighings. That's tried at every rank, by random keys and by a tour of the pages. The limits in package.stet also say which modules may weigh or accuse.
+- **No deduction is missed.** On small depots, a name is left exactly when a slow search finds thefts from its sacks that give all the readings.
 - **The keys and the screen are enough to win.** A test player solves eight cases of each rank by real keys, with its own sums on the figures that it reads from the screen.
 - **Dealing is fair.** Every suspect is about equally likely to be the source. Three cases are pinned, to notice a change in what a number deals.
 - What each key does, drilling down, the receipts, the picture and all the wording.
@@ -61,7 +64,8 @@ A case is dealt only if the walkthrough's list has been found, from the books al
 |-|-|
 | sources, books | What the player may read for free, and the filters |
 | depot, audit | The true weights, the allowance and the verdict |
-| evidence, planner, cases | What a weighing shows, the search for a solution, and dealing |
+| evidence, comparisons | What the weighings show, one by one and together |
+| planner, cases | The search for a solution, and dealing |
 | desk | What's selected, and what the player can do |
 | walkthrough | The proof that any case can be won at the desk. The game doesn't call it |
 | main, app, view and the rest | The screens and their keys |

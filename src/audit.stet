@@ -1,6 +1,7 @@
 // One case as it's played: the weighings that have been spent, and the accusation that ends it.
 // The depot is private, so the rest of the program can only learn about it from the scales.
 import ./books { Books, Filter }
+import ./comparisons
 import ./depot { Depot }
 import ./evidence {
   Weighing, explains_all, follow, is_complete, is_playable, singles_out, suspects_left,
@@ -35,6 +36,7 @@ pub fn Audit.new(take depot: Depot, take method: List<Filter>, allowance: Size) 
   proved require is_playable(depot.books, method) and depot.books.is_well_listed()
   claim result.allowance == allowance and result.weighings.is_empty() and result.accused is none
 
+  proof comparisons.culprit_explains(depot, [])
   Audit { depot, method, allowance }
 }
 
@@ -81,6 +83,7 @@ pub fn Audit.weigh(edit self, take filter: Filter) {
   if @accused is not none { fail Refusal.case_closed }
   if @weighings_left() == 0 { fail Refusal.no_weighings_left }
   @weighings.push(Weighing { filter, weight: @depot.weigh(filter) })
+  proof comparisons.culprit_explains(@depot, @weighings)
 }
 
 // Only the first accusation counts.

@@ -2,6 +2,7 @@
 import random { Rng }
 import ./audit { Audit }
 import ./books { Books, Receipt, Sack, SackKilos }
+import ./comparisons { most_weighings }
 import ./depot { Depot, Theft, least_theft, most_theft }
 import ./planner
 import ./sources { Cart, Season, Shed, Source, Supplier }
@@ -13,6 +14,9 @@ pub table Rank | title: Str | breadth: Size | allowance: Size | is_drying_worked
   auditor    | "Auditor"    | 5 | 4 | true  | false
   inspector  | "Inspector"  | 7 | 3 | false | false
 }
+
+// A further weighing wouldn't be compared with the others.
+claim every rank: Rank { rank.allowance <= most_weighings }
 
 pub type CaseNumber = Int where it >= 1
 

@@ -19,7 +19,7 @@ spec fn is_true_weight(weight: Int, sack: Sack, culprit: Source) -> Bool {
   if sack.receipt.names(culprit) { least_theft <= missing <= most_theft } else { missing == 0 }
 }
 
-spec fn Depot.taken_from(self, at: Int) -> Int {
+pub spec fn Depot.taken_from(self, at: Int) -> Int {
   if 0 <= at < @weights.size { @books.sacks[at].honest_weight() - @weights[at] } else { 0 }
 }
 
@@ -54,7 +54,7 @@ pub fn Depot.new(take books: Books, culprit: Source, thefts: [Theft]) -> Depot {
 }
 
 // The sum of the group's sacks, among the first `end` in the books.
-spec fn Depot.sum_before(self, filter: Filter, end: Int) -> Int {
+pub spec fn Depot.sum_before(self, filter: Filter, end: Int) -> Int {
   if end <= 0 or end > @books.sacks.size { return 0 }
   last = if filter.selects(@books.sacks[end - 1]) { @weights[end - 1] } else { 0 }
   @sum_before(filter, end - 1) + last

@@ -34,9 +34,10 @@ fn appraisal(audit: Audit, accused: Source) -> Text {
   left = audit.suspects_left()
   remark: Text = match stars {
     0 if not left.has(accused) => {
-      at = audit.weighings.find_where(weighing => not weighing.fits(audit.books(), accused))
-      number = 1 + (at else panic("only a weighing clears a suspect"))
-      "Your own weighing {number} had cleared {full_name(accused)}."
+      match audit.weighings.find_where(weighing => not weighing.fits(audit.books(), accused)) {
+        some(at) => "Your own weighing {at + 1} had cleared {full_name(accused)}."
+        none => "Taken together, your own weighings had cleared {full_name(accused)}."
+      }
     }
     0 => "An unlucky guess: your weighings left {left.size} suspects."
     1 => "A lucky guess: your weighings left {left.size} suspects."

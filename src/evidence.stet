@@ -1,5 +1,6 @@
 // What follows from the books and the weighings, for someone who doesn't know the culprit.
 import ./books { Books, Filter, Weight, are_distinct }
+import ./comparisons { explains_together, fit_together }
 import ./depot { Depot, is_explained, least_theft, most_theft }
 import ./sources { Source }
 
@@ -49,6 +50,13 @@ pub fn Weighing.fits(self, books: Books, suspect: Source) -> Bool {
   least_theft * count <= @shortage(books) <= most_theft * count
 }
 
+fn could_be_guilty(books: Books, weighings: [Weighing], suspect: Source) -> Bool {
+  claim result == explains_all(books, weighings, suspect)
+
+  weighings.all(weighing => weighing.fits(books, suspect))
+    and fit_together(books, weighings, suspect)
+}
+
 pub fn suspects_left(books: Books, weighings: [Weighing]) -> List<Source> {
   claim every suspect: Source {
     result.has(suspect) == (books.suspects.has(suspect) and explains_all(books, weighings, suspect))
@@ -59,7 +67,7 @@ pub fn suspects_left(books: Books, weighings: [Weighing]) -> List<Source> {
     if books.is_well_listed() and singles_out(books, weighings, suspect) { result == [suspect] }
   }
 
-  left = books.suspects.filter(suspect => weighings.all(weighing => weighing.fits(books, suspect)))
+  left = books.suspects.filter(suspect => could_be_guilty(books, weighings, suspect))
   prove if books.is_well_listed() { are_distinct(left) }
   prove if books.is_well_listed() and left.size > 1 { left[0] != left[1] }
   left
@@ -72,7 +80,12 @@ pub spec fn singles_out(books: Books, weighings: [Weighing], culprit: Source) ->
   }
 }
 
+// The suspect's guilt would explain the weighings, one by one and together.
 pub spec fn explains_all(books: Books, weighings: [Weighing], suspect: Source) -> Bool {
+  explains_each(books, weighings, suspect) and explains_together(books, weighings, suspect)
+}
+
+pub spec fn explains_each(books: Books, weighings: [Weighing], suspect: Source) -> Bool {
   every weighing in weighings {
     is_explained(books.sacks, weighing.filter, suspect, weighing.weight)
   }
@@ -190,7 +203,9 @@ pub fn follow(method: [Filter], depot: Depot) -> List<Weighing> {
     }
   }
 
-  method.map(filter => Weighing { filter, weight: depot.weigh(filter) })
+  weighings = method.map(filter => Weighing { filter, weight: depot.weigh(filter) })
+  proof comparisons.culprit_explains(depot, weighings)
+  weighings
 }
 
 // The first of these weighings, up to the one that leaves a single suspect.
@@ -210,6 +225,14 @@ pub fn until_solved(books: Books, weighings: [Weighing]) -> List<Weighing> {
   }
 
   for count in 0..weighings.size {
+    prove every suspect in books.suspects {
+      if explains_all(books, weighings, suspect) {
+        explains_all(books, weighings[..count], suspect)
+      }
+    } by {
+      comparisons.explains_fewer(books, weighings, suspect, count)
+    }
+
     if suspects_left(books, weighings[..count]).size <= 1 { return weighings[..count] }
   }
 

@@ -127,6 +127,10 @@ test "the verdict explains a wrong accusation" {
   expect screen_after("lay").contains("You've wronged Farmer Abbot. It was the River shed.")
   expect screen_after(" wjjay").contains("☆☆☆  An unlucky guess: your weighings left 2 suspects.")
   expect screen_after(" way").contains("☆☆☆  Your own weighing 1 had cleared the North shed.")
+  var desk = Desk.new(:apprentice, 3)
+  expect play(edit desk, "whjj wllkkay")
+    .text()
+    .contains("Taken together, your own weighings had cleared Farmer Abbot.")
 }
 
 // The whole depot lacks 71.07 kg, and so do the Green cart's sacks. Either weighing would fit

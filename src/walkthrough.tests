@@ -103,7 +103,13 @@ fn solve_from_screen(rank: Rank, number: cases.CaseNumber) {
       expect if short == 0 { line[1] == "none" } else { figure(line[1]) == short }
     }
 
-    if rank.are_names_struck { expect weighed.count("×") == entries.size - left.size }
+    // The clerk compares weighings too, and so may be ahead of the pencil.
+    if rank.are_names_struck {
+      unstruck = entries.map(entry => entry.title).filter(title => not weighed.contains("×{title}"))
+      expect unstruck.all(title => left.has(title))
+      expect Set.of(unstruck)
+        == Set.of(player.desk.audit.suspects_left().map(name => "{name.title()}"))
+    }
   }
 
   expect left.size == 1

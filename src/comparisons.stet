@@ -1,0 +1,149 @@
+// What the weighings show together. A group weighs the sum of its sacks, so one shortage can be
+// taken from another: what the depot lacks, less what one shed lacks, is missing from the others.
+part proofs/comparisons
+
+import arrays
+import ./books { Books, Sack, Weight }
+import ./depot { Depot, least_theft, most_theft }
+import ./evidence { Weighing, explains_each }
+import ./sources { Source }
+
+pub const most_weighings = 4
+
+// A comparison adds up the weighings' shortages, each times its factor, so [1, -1, 0, 0] takes the
+// second from the first. Among four weighings, larger factors would show nothing more: those that
+// matter are determinants of 3 by 3 tables of 0s and 1s, and none of them is above 2.
+type Factor = Int where -2 <= it <= 2
+type Comparison = [Factor; most_weighings]
+
+// Which of the weighings a sack was in.
+type Groups = [Bool; most_weighings]
+
+fn groups_of(sack: Sack, weighings: [Weighing]) -> Groups {
+  arrays.map([0, 1, 2, 3], at => at < weighings.size and weighings[at].filter.selects(sack))
+}
+
+// How many times the comparison counts what was taken from a sack.
+fn times_counted(factors: Comparison, groups: Groups) -> Int {
+  (if groups[0] { factors[0] } else { 0 })
+    + (if groups[1] { factors[1] } else { 0 })
+    + (if groups[2] { factors[2] } else { 0 })
+    + (if groups[3] { factors[3] } else { 0 })
+}
+
+// The least and the most that a robbed sack can add to the comparison's total.
+fn least_share(factors: Comparison, groups: Groups) -> Weight {
+  times = times_counted(factors, groups)
+  min(times * least_theft, times * most_theft)
+}
+
+fn most_share(factors: Comparison, groups: Groups) -> Weight {
+  times = times_counted(factors, groups)
+  max(times * least_theft, times * most_theft)
+}
+
+// In every comparison, thefts from the suspect's sacks could add up to the total.
+pub spec fn explains_together(books: Books, weighings: [Weighing], suspect: Source) -> Bool {
+  opaque
+  every factors: Comparison {
+    if is_among(factors, weighings.size) { explains(books.sacks, weighings, factors, suspect) }
+  }
+}
+
+spec fn is_among(factors: Comparison, weighing_count: Int) -> Bool {
+  every at in 0..most_weighings { at < weighing_count or factors[at] == 0 }
+}
+
+spec fn explains(
+  sacks: [Sack],
+  weighings: [Weighing],
+  factors: Comparison,
+  suspect: Source,
+) -> Bool {
+  opaque
+  total = factors[0] * shortage_at(sacks, weighings, 0)
+    + factors[1] * shortage_at(sacks, weighings, 1)
+    + factors[2] * shortage_at(sacks, weighings, 2)
+    + factors[3] * shortage_at(sacks, weighings, 3)
+  least_total(sacks, weighings, factors, suspect)
+    <= total
+    <= most_total(sacks, weighings, factors, suspect)
+}
+
+spec fn shortage_at(sacks: [Sack], weighings: [Weighing], at: Int) -> Int {
+  if not 0 <= at < weighings.size { return 0 }
+  sacks.sum(sack => if weighings[at].filter.selects(sack) { sack.honest_weight() } else { 0 })
+    - weighings[at].weight
+}
+
+spec fn least_total(
+  sacks: [Sack],
+  weighings: [Weighing],
+  factors: Comparison,
+  suspect: Source,
+) -> Int {
+  sacks.sum(sack => if sack.receipt.names(suspect) {
+    least_share(factors, groups_of(sack, weighings))
+  } else {
+    0
+  })
+}
+
+spec fn most_total(
+  sacks: [Sack],
+  weighings: [Weighing],
+  factors: Comparison,
+  suspect: Source,
+) -> Int {
+  sacks.sum(sack => if sack.receipt.names(suspect) {
+    most_share(factors, groups_of(sack, weighings))
+  } else {
+    0
+  })
+}
+
+// There are up to 625 comparisons, so this reads the books once for all of them.
+pub fn fit_together(books: Books, weighings: [Weighing], suspect: Source) -> Bool {
+  proved require explains_each(books, weighings, suspect)
+  claim never panics
+  claim result == explains_together(books, weighings, suspect)
+
+  count = weighings.size
+  shortages = [0, 1, 2, 3].map(at => if at < count { weighings[at].shortage(books) } else { 0 })
+  prove every at in 0..4 { shortages[at] == shortage_at(books.sacks, weighings, at) }
+  prove every at in 0..4 { 0 <= shortages[at] <= most_theft * books.sacks.size }
+  robbed =
+    books.sacks.filter(sack => sack.receipt.names(suspect)).map(sack => groups_of(sack, weighings))
+  for factors in comparisons(count) {
+    total = factors[0] * shortages[0]
+      + factors[1] * shortages[1]
+      + factors[2] * shortages[2]
+      + factors[3] * shortages[3]
+    least = robbed.sum(groups => least_share(factors, groups))
+    most = robbed.sum(groups => most_share(factors, groups))
+    prove least == least_total(books.sacks, weighings, factors, suspect)
+    prove most == most_total(books.sacks, weighings, factors, suspect)
+    prove (least <= total <= most) == explains(books.sacks, weighings, factors, suspect)
+    if not least <= total <= most { return false }
+  }
+
+  true
+}
+
+// Every comparison that leaves out the weighings that haven't been made.
+fn comparisons(weighing_count: Size) -> List<Comparison> {
+  claim every factors: Comparison { result.has(factors) == is_among(factors, weighing_count) }
+
+  all = List.filled_by(625, number => numbered(number))
+  prove every factors: Comparison { all.has(factors) } by {
+    number = factors[0] + 2 + 5 * (factors[1] + 2) + 25 * (factors[2] + 2) + 125 * (factors[3] + 2)
+    prove all[number] == factors
+  }
+
+  all.filter(factors => factors[min(weighing_count, most_weighings)..].all(factor => factor == 0))
+}
+
+// The factors are the number's digits in base 5.
+fn numbered(number: Size) -> Comparison {
+  [number % 5 - 2, number / 5 % 5 - 2, number / 25 % 5 - 2, number / 125 % 5 - 2]
+}
