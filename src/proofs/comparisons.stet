@@ -9,10 +9,6 @@ pub proof fn culprit_explains(depot: Depot, weighings: [Weighing]) {
   sacks = depot.books.sacks
   prove every factors: Comparison { explains(sacks, weighings, factors, depot.culprit) } by {
     bound_total_before(depot, weighings, factors, sacks.size)
-    prove sacks[..sacks.size] == sacks
-    prove every at in 0..4 {
-      shortage_at(sacks, weighings, at) == taken_before(depot, weighings, at, sacks.size)
-    }
   }
 }
 
