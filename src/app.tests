@@ -30,6 +30,7 @@ test "n deals a new case only once this one is closed" {
 test "the rules fit on the screen" {
   screen = screen_after("\r?")
   expect screen.contains("One name in the books") and screen.contains("leave the case")
+  expect screen.contains("Compare weighings too") and screen.contains("│ escape close")
 }
 
 test "a terminal that's too small takes no keys, and the case waits" {

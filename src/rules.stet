@@ -30,7 +30,7 @@ pub fn show() {
       "One name in the books is the source, and each of its sacks is {theft_range()} short. Every other sack has only dried, exactly as the table says."
     )
     ui.text(
-      "Tick names to select a group. More ticks in one column widen it, and ticks in another column narrow it. Weigh it, and take off the drying. If nothing is missing, every name in the group is innocent. If 20 kg is missing, the source has 10 to 20 sacks in the group."
+      "Tick names to select a group. More ticks in one column widen it, and ticks in another column narrow it. Weigh it, and take off the drying. If nothing is missing, every name in the group is innocent. If 20 kg is missing, the source has 10 to 20 sacks in the group. Compare weighings too: what the depot lacks, less what one shed lacks, is missing from the other sheds."
     )
     ui.column(
       () => for (key, action, second_key, second_action) in keys {
