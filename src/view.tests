@@ -172,6 +172,11 @@ test "the largest depot's names all fit on the smallest screen" {
   expect desk.books().suspects.all(name => screen.contains("[ ] {name.title()}"))
 }
 
+test "the keys fit on one line among a closed case's stacks" {
+  keys = screen_after("ay\r\t").lines()[23]
+  expect keys.contains("enter open") and keys.contains("q leave")
+}
+
 test "the clerk says when one suspect is left" {
   expect screen_after(" wcj w").contains("Only the River shed is left")
   expect not screen_after(" w").contains("is left")
