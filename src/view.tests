@@ -1,5 +1,6 @@
 // These play Apprentice case 1 with no terminal. Its source is the River shed.
 import extra/tui { Frame }
+import ./cases
 import ./evidence
 
 const down = "\x1b[B"
@@ -175,6 +176,23 @@ test "the largest depot's names all fit on the smallest screen" {
 test "the keys fit on one line among a closed case's stacks" {
   keys = screen_after("ay\r\t").lines()[23]
   expect keys.contains("enter open") and keys.contains("q leave")
+}
+
+fn notebook_row(screen: Str) -> Size? {
+  screen.lines().find_where(line => line.contains(", in kg"))
+}
+
+test "on the smallest screen, no page moves the notebook or cuts off the advice" {
+  var desk = Desk.new(each(cases.Rank.all), 1)
+  row = notebook_row(play(edit desk, "").text())
+  _ = play(edit desk, each("", " w", "w wj wj wc", "ay\r", "ay\rs"))
+
+  // These are the names, a refusal, the stacks, a stack, a sack, and the names again.
+  for keys in ["", "ww", "\t", "\r", "\r", "\t"] {
+    screen = play(edit desk, keys).text()
+    expect row is not none and notebook_row(screen) == row
+    expect not screen.lines().last_items(3).any(line => line.contains("…"))
+  }
 }
 
 test "the clerk says when one suspect is left" {
