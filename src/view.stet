@@ -42,7 +42,7 @@ fn shortcuts(edit desk: Desk) -> Request {
   if ui.is_pressed(:char('w'), help: if desk.is_closed() { "" } else { "weigh" }) { desk.weigh() }
   if desk.is_closed() {
     if ui.is_pressed(:char('s'), help: "solution") { desk.toggle_solution() }
-    if ui.is_pressed(:char('n'), help: "new case") { request = :next_case }
+    if ui.is_pressed(:char('n'), help: "new") { request = :next_case }
   }
 
   if ui.is_pressed(:char('d'), help: if desk.is_closed() { "" } else { "drying" }) {
