@@ -36,7 +36,7 @@ Tick names to select a group of sacks, and weigh it. Then take off the drying. I
 
 **The desk**
 - The desk weighs just the selected sacks, for one weighing. It refuses, at no cost, exactly when the case is closed, the allowance is spent, the group is empty, or those very sacks have been weighed.
-- During a case, only `w` spends a weighing and only `y` makes an accusation. Neither can be taken back.
+- During a case, only `w` spends a weighing and only `y` makes an accusation. Neither can be taken back, and no key but `y` ends an open case or deals it afresh, short of quitting the program.
 - The desk accuses the name that you were asked about. Only the first accusation counts, there's no verdict before it, and it wins exactly when it names the source.
 - A wrong answer earns no stars. A right one earns one if your weighings left other suspects, two if they left none, and three if there was also a weighing to spare.
 

@@ -21,6 +21,14 @@ pub fn App.start_case(edit self, rank: Rank, number: CaseNumber? = none) {
 
 // This runs again after every key, so the state changes only inside a handler.
 pub fn show(edit app: App) {
+  // Nothing but y ends an open case or starts it again, and only w spends its weighings.
+  claim if old app.desk is some(before) and not before.is_closed() {
+    ui.is_pressed(:char('y')) returned true
+      or (app.desk is some(after)
+        and after.audit.carries_on(before.audit)
+        and (after.audit == before.audit or ui.is_pressed(:char('w')) returned true))
+  }
+
   ui.with_size((columns, rows) => {
     if columns < least_columns or rows < least_rows {
       ui.text(

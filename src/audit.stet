@@ -45,6 +45,13 @@ pub spec fn Audit.is_same_case(self, other: Audit) -> Bool {
   @depot == other.depot and @method == other.method and @allowance == other.allowance
 }
 
+// It's the same case, and no weighing or accusation has been taken back.
+pub spec fn Audit.carries_on(self, earlier: Audit) -> Bool {
+  @is_same_case(earlier)
+    and earlier.weighings.is_prefix_of(@weighings)
+    and (earlier.accused is none or @accused == earlier.accused)
+}
+
 pub spec fn Audit.culprit(self) -> Source { @depot.culprit }
 
 pub spec fn Audit.sum_of_sacks(self, filter: Filter) -> Int { @depot.sum_of_sacks(filter) }

@@ -32,11 +32,7 @@ pub type Desk {
   claim @audit.allowance == @rank.allowance
   claim if @is_showing_solution { @audit.accused is not none }
   // Whatever the player does, it's the same case, and no weighing or accusation is taken back.
-  claim every method {
-    @audit.is_same_case(old @audit)
-      and (old @audit.weighings).is_prefix_of(@audit.weighings)
-      and (old @audit.accused is none or @audit.accused == old @audit.accused)
-  }
+  claim every method { @audit.carries_on(old @audit) }
 
 pub fn Desk.new(rank: Rank, number: CaseNumber) -> Desk {
   claim result.rank == rank and result.number == number

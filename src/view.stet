@@ -13,7 +13,10 @@ import ./yard
 pub type Request = stay | next_case | leave
 
 pub fn show(edit desk: Desk) -> Request {
-  claim desk.audit.is_same_case(old desk.audit)
+  claim desk.audit.carries_on(old desk.audit)
+
+  // An open case is only given up by y.
+  claim result is :stay or (old desk).is_closed() or ui.is_pressed(:char('y')) returned true
 
   // Browsing is free: only w spends a weighing, and only y makes an accusation.
   claim desk.audit.weighings == old desk.audit.weighings or ui.is_pressed(:char('w')) returned true
