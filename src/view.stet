@@ -23,6 +23,11 @@ pub fn show(edit desk: Desk) -> Request {
   claim desk.audit.weighings.size <= old desk.audit.weighings.size + 1
   claim desk.audit.accused == old desk.audit.accused or ui.is_pressed(:char('y')) returned true
 
+  // Nor does the screen use the scales or the verdict behind the player's back, on a copy.
+  claim before Desk.weigh(_) { ui.is_pressed(:char('w')) returned true }
+  claim before Desk.accuse(_, _) { ui.is_pressed(:char('y')) returned true }
+  claim Desk.weigh.calls.size <= 1
+
   ui.intercept_keys(_ => {
     desk.notice.clear()
     false
