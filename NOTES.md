@@ -4,6 +4,7 @@
 - **Does the last weighing end the case?** The spec says to find the source "before your weighings run out". Here it doesn't: you may go on reading the books, and then make your one accusation.
 - **Must the promised sequence of weighings be one that a player could find?** The spec would allow one that only works if you know the answer. Here it's worked out from the books alone, and singles out whichever source is guilty.
 - **What can be a source?** The spec doesn't say. Here it's one shed, one supplier, one season or one cart, and never a combination.
+- **Does the thief's habit count as evidence?** A case's thefts are within 0.2 kg of each other, which README.md says and the game doesn't. Here the clerk and the stars use only the game's "1 to 2 kg", so an answer that relies on the habit may count as a guess. The game could tell the habit and reason from it, which would make the cases easier.
 
 ## Rules that must always hold
 1. A group weighs exactly the sum of its sacks.
