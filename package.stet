@@ -3,7 +3,7 @@ stet 55 sha384:26ddffcae810c9e652173bd82c143449b901fbec22662ef3d37be99e9c436ea6b
 // All that this program may access. If its code needs more, stet check says what to add.
 limits src/main.stet
   may run nothing
-  // Few modules can get at the scales or the verdict. The claims of view.show say when a screen does.
+  // Few modules can get at the scales or the verdict. view.show's claims say when a screen does.
   only src/audit, src/evidence may use src/depot.Depot.weigh
   only src/desk may use src/cases.deal, src/audit.Audit.weigh, src/audit.Audit.accuse
   only src/view, src/walkthrough may use src/desk.Desk.weigh

@@ -4,7 +4,7 @@ part proofs/comparisons
 
 import arrays
 import ./books { Books, Sack, Weight }
-import ./depot { Depot, least_theft, most_theft }
+import ./depot { Depot, Theft, least_theft, most_theft }
 import ./evidence { Weighing, explains_each }
 import ./sources { Source }
 
@@ -31,13 +31,20 @@ fn times_counted(factors: Comparison, groups: Groups) -> Int {
     + (if groups[3] { factors[3] } else { 0 })
 }
 
-// The least and the most that a robbed sack can add to the comparison's total.
+// The least and the most that a robbed sack can add to the comparison's total. The spec below calls
+// these too, so they claim that they're exact.
 fn least_share(factors: Comparison, groups: Groups) -> Weight {
+  claim every theft: Theft { result <= times_counted(factors, groups) * theft }
+  claim [1_00, 2_00].any(theft => result == times_counted(factors, groups) * theft)
+
   times = times_counted(factors, groups)
   min(times * least_theft, times * most_theft)
 }
 
 fn most_share(factors: Comparison, groups: Groups) -> Weight {
+  claim every theft: Theft { result >= times_counted(factors, groups) * theft }
+  claim [1_00, 2_00].any(theft => result == times_counted(factors, groups) * theft)
+
   times = times_counted(factors, groups)
   max(times * least_theft, times * most_theft)
 }
