@@ -2,7 +2,6 @@
 // taken from another: what the depot lacks, less what one shed lacks, is missing from the others.
 part proofs/comparisons
 
-import arrays
 import ./books { Books, Sack, Weight }
 import ./depot { Depot, Theft, least_theft, most_theft }
 import ./evidence { Weighing, explains_each }
@@ -20,7 +19,12 @@ type Comparison = [Factor; most_weighings]
 type Groups = [Bool; most_weighings]
 
 fn groups_of(sack: Sack, weighings: [Weighing]) -> Groups {
-  arrays.map([0, 1, 2, 3], at => at < weighings.size and weighings[at].filter.selects(sack))
+  [
+    weighings.size > 0 and weighings[0].filter.selects(sack),
+    weighings.size > 1 and weighings[1].filter.selects(sack),
+    weighings.size > 2 and weighings[2].filter.selects(sack),
+    weighings.size > 3 and weighings[3].filter.selects(sack),
+  ]
 }
 
 // How many times the comparison counts what was taken from a sack.

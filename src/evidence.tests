@@ -1,4 +1,3 @@
-import arrays
 import random
 import ./books { Receipt, Sack }
 import ./depot { Theft }
@@ -118,10 +117,16 @@ fn can_be_stolen(sacks: [Groups], sixths: [Int]) -> Bool {
   false
 }
 
+fn draw_groups(edit rng: random.Rng) -> Groups {
+  var groups = [false; 4]
+  for edit is_in in groups { is_in = rng.below(2) == 0 }
+  groups
+}
+
 test "a suspect is left exactly when its thefts could give all the readings" (seed: Int) {
   var rng = random.new(seed)
   for _ in 0..20 {
-    sacks = List.filled_by(rng.between(0, 5), _ => arrays.map([0; 4], _ => rng.below(2) == 0))
+    sacks = List.filled_by(rng.between(0, 5), _ => draw_groups(edit rng))
 
     // Most of the shortages are possible by themselves.
     shortages = List.filled_by(rng.between(0, 4), group => {
