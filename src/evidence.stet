@@ -32,14 +32,14 @@ pub fn Weighing.figures(self, books: Books) -> Figures {
   }
 }
 
-// The fewest and the most robbed sacks that could cause this shortage.
-pub fn robbed_range(shortage: Weight) -> (Int, Int) {
+// The fewest and the most robbed sacks that could cause this shortage, in a group of `sacks`.
+pub fn robbed_range(shortage: Weight, sacks: Size) -> (Int, Int) {
   require shortage >= 0
   claim every count: Int {
-    (result.0 <= count <= result.1) == (1_00 * count <= shortage <= 2_00 * count)
+    (result.0 <= count <= result.1) == (count <= sacks and 1_00 * count <= shortage <= 2_00 * count)
   }
 
-  (shortage.ceil_div(most_theft), shortage / least_theft)
+  (shortage.ceil_div(most_theft), min(shortage / least_theft, sacks))
 }
 
 // A suspect is cleared by having too many sacks in the group for its shortage, or too few.

@@ -68,6 +68,7 @@ pub fn reading(desk: Desk, weighing: Weighing) -> Text {
   } else if shortage == 0 {
     "These sacks have lost {lost} kg, and all of that is drying. Every name that has a sack here is innocent."
   } else {
-    "These sacks are {exact_kilos(shortage)} kg short after drying. At {theft_range()} a sack, the source is a name that has {wording.robbed_sacks(shortage)} here."
+    robbed = wording.robbed_sacks(shortage, desk.books().group(weighing.filter).size)
+    "These sacks are {exact_kilos(shortage)} kg short after drying. At {theft_range()} a sack, the source is a name that has {robbed} here."
   }
 }

@@ -37,6 +37,15 @@ test "a weighing is written down, and the clerk says what it means" {
   expect short.contains("4 to 7 sacks here")
 }
 
+test "the clerk never counts more robbed sacks than the group holds" {
+  var desk = Desk.new(:apprentice, 350)
+  screen = play(edit desk, "wlljj w").text()
+  expect screen.contains("6,086.69") and screen.contains("1,465.90")
+  expect screen.count("59.91 │") == 2 and screen.contains("32 sacks, booked")
+  expect play(edit desk, "ay").text().contains("★★★")
+  expect play(edit desk, "\r").text().contains("30 to 32 sacks here")
+}
+
 test "an Inspector isn't told how much is drying" {
   var desk = Desk.new(:inspector, 1)
   screen = play(edit desk, "w").text()

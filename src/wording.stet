@@ -43,9 +43,9 @@ pub fn percent(part: Weight, whole: Weight) -> Text {
 
 pub fn theft_range() -> Text { "{kilos(least_theft)} to {kilos(most_theft)} kg" }
 
-// How many robbed sacks it would take to cause this shortage.
-pub fn robbed_sacks(shortage: Weight) -> Text {
-  (fewest, most) = robbed_range(shortage)
+// How many robbed sacks it would take to cause this shortage, in a group of `sacks`.
+pub fn robbed_sacks(shortage: Weight, sacks: Size) -> Text {
+  (fewest, most) = robbed_range(shortage, sacks)
   if fewest == most { most.with_noun("sack", "sacks") } else { "{fewest} to {most} sacks" }
 }
 

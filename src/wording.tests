@@ -10,5 +10,6 @@ test "a group is named in the order of the books, whichever tick came first" {
 }
 
 expect percent(6_45, 145_00) == "4.4%" and percent(2, 3) == "66.7%"
-expect robbed_sacks(1_99) == "1 sack" and robbed_sacks(2_00) == "1 to 2 sacks"
-expect robbed_sacks(2_01) == "2 sacks" and robbed_sacks(18_40) == "10 to 18 sacks"
+expect robbed_sacks(1_99, 20) == "1 sack" and robbed_sacks(2_00, 20) == "1 to 2 sacks"
+expect robbed_sacks(2_01, 20) == "2 sacks" and robbed_sacks(18_40, 20) == "10 to 18 sacks"
+expect robbed_sacks(2_00, 1) == "1 sack" and robbed_sacks(18_40, 12) == "10 to 12 sacks"
