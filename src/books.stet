@@ -10,13 +10,29 @@ pub const kilogram: Weight = 100
 
 pub type SackKilos = Int where 45 <= it <= 55
 
+// Both ends are included.
+pub data Range { least: Int, most: Int }
+
+pub type Year = usual | damp
+
+// The drying table: the percentage of its booked weight that a sack has lost.
+pub table drying_percent(year: Year, season: Season) -> Range {
+  :usual | :spring => Range { least: 6, most: 6 }
+  :usual | :summer => Range { least: 5, most: 5 }
+  :usual | :autumn => Range { least: 3, most: 3 }
+  :damp  | :spring => Range { least: 4, most: 8 }
+  :damp  | :summer => Range { least: 4, most: 6 }
+  :damp  | :autumn => Range { least: 3, most: 4 }
+  _      | :winter => Range { least: 1, most: 1 }
+}
+
 // One delivery, which is kept together as one stack.
 pub data Receipt { stack: Size, shed: Shed, supplier: Supplier, season: Season, cart: Cart }
 
 // `number` counts from 1 within the stack, and `kilos` is the weight that was written down.
 pub data Sack { receipt: Receipt, number: Size, kilos: SackKilos }
 
-pub data Books { suspects: List<Source>, sacks: List<Sack> }
+pub data Books { year: Year, suspects: List<Source>, sacks: List<Sack> }
 
 // How far the player has drilled down among the stacks that the ticks select.
 pub type Scope = depot | stack(Size) | sack(stack: Size, number: Size)
@@ -32,7 +48,7 @@ pub fn Receipt.source(self, facet: Facet) -> Source {
   }
 }
 
-// Other modules' claims are stated by `names`, `honest_weight` and `selects`, which their code
+// Other modules' claims are stated by `names`, `heaviest`, `leeway` and `selects`, which their code
 // calls too. So each has a claim here that spells out its rule, and shares no helper or table with
 // it.
 pub fn Receipt.names(self, source: Source) -> Bool {
@@ -52,23 +68,38 @@ pub fn Sack.booked(self) -> Weight {
   @kilos * kilogram
 }
 
-pub fn Sack.drying(self) -> Weight {
+pub fn Sack.drying(self, year: Year) -> Range {
   // The table that the player reads is exact.
-  claim result * 100 == @booked() * @receipt.season.drying_percent
+  claim result.least * 100 == @booked() * drying_percent(year, @receipt.season).least
+  claim result.most * 100 == @booked() * drying_percent(year, @receipt.season).most
 
-  @kilos * @receipt.season.drying_percent
+  percent = drying_percent(year, @receipt.season)
+  Range { least: @kilos * percent.least, most: @kilos * percent.most }
 }
 
-// What the sack weighs today, if nobody has taken anything from it.
-pub fn Sack.honest_weight(self) -> Weight {
+// The most that the sack can weigh today, if nobody has taken anything from it.
+pub fn Sack.heaviest(self, year: Year) -> Weight {
   claim result == match @receipt.season {
-    :spring => @kilos * 94
-    :summer => @kilos * 95
+    :spring => if year is :damp { @kilos * 96 } else { @kilos * 94 }
+    :summer => if year is :damp { @kilos * 96 } else { @kilos * 95 }
     :autumn => @kilos * 97
     :winter => @kilos * 99
   }
 
-  @booked() - @drying()
+  @booked() - @drying(year).least
+}
+
+// How much lighter than that it can be, by drying alone.
+pub fn Sack.leeway(self, year: Year) -> Weight {
+  claim result == match @receipt.season {
+    :spring if year is :damp => @kilos * 4
+    :summer if year is :damp => @kilos * 2
+    :autumn if year is :damp => @kilos
+    else => 0
+  }
+
+  drying = @drying(year)
+  drying.most - drying.least
 }
 
 pub fn Filter.toggle(edit self, source: Source) {
@@ -134,7 +165,19 @@ pub fn Books.count(self, filter: Filter, source: Source) -> Size {
 
 pub fn Books.booked(self, filter: Filter) -> Weight { @group(filter).sum(sack => sack.booked()) }
 
-pub fn Books.drying(self, filter: Filter) -> Weight { @group(filter).sum(sack => sack.drying()) }
+pub fn total_drying(sacks: [Sack], year: Year) -> Range {
+  Range {
+    least: sacks.sum(sack => sack.drying(year).least),
+    most: sacks.sum(sack => sack.drying(year).most),
+  }
+}
+
+pub fn Books.drying(self, filter: Filter) -> Range { total_drying(@group(filter), @year) }
+
+// How much of the group's loss could be either drying or theft.
+pub fn Books.leeway(self, filter: Filter) -> Weight {
+  @sacks.sum(sack => if filter.selects(sack) { sack.leeway(@year) } else { 0 })
+}
 
 pub data Stack { receipt: Receipt, sacks: Size, booked: Weight }
 

@@ -1,4 +1,4 @@
-import ./samples { small_books, ticking }
+import ./samples { mixed_books, small_books, ticking }
 
 fn stack_numbers(filter: Filter) -> List<Size> {
   small_books().stacks(filter).map(stack => stack.receipt.stack)
@@ -29,7 +29,18 @@ test "a second toggle takes the tick away" {
 test "each sack dries at the rate of its own season" {
   north = ticking([:shed(:north)])
   expect small_books().booked(north) == 145_00
-  expect small_books().drying(north) == 6_00 + 45
+  expect small_books().drying(north) == Range { least: 6_45, most: 6_45 }
+}
+
+test "in a damp year, a group's drying is a range" {
+  (filter, least, most) = each(
+    (Filter {}, 22_00, 33_00),
+    (ticking([:season(:spring)]), 8_00, 16_00),
+    (ticking([:season(:autumn)]), 9_00, 12_00),
+    (ticking([:season(:winter)]), 5_00, 5_00),
+  )
+
+  expect mixed_books().drying(filter) == Range { least, most }
 }
 
 test "a source is counted only inside the group" {

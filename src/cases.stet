@@ -93,7 +93,7 @@ fn write_books(breadth: Size, edit rng: Rng) -> Books {
     + suppliers.map(supplier => Source.supplier(supplier))
     + Season.all.map(season => Source.season(season))
     + carts.map(cart => Source.cart(cart))
-  Books { suspects, sacks }
+  Books { year: :usual, suspects, sacks }
 }
 
 // The thief has a habit. If each theft were drawn afresh they'd average out, and any shortage would
@@ -119,7 +119,8 @@ fn rob(take books: Books, edit rng: Rng) -> Depot {
 
   culprit = books.suspects[rng.below(books.suspects.size)]
   thefts = draw_thefts(books.sacks.size, edit rng)
-  Depot.new(books, culprit, thefts)
+  dryings = books.sacks.map(sack => sack.drying(books.year).least)
+  Depot.new(books, culprit, thefts, dryings)
 }
 
 pub fn deal(rank: Rank, number: CaseNumber) -> Audit {

@@ -1,9 +1,10 @@
 // What the weighings show together. A group weighs the sum of its sacks, so one shortage can be
 // taken from another: what the depot lacks, less what one shed lacks, is missing from the others.
+// Shortages here are what's left after the least drying, so any further drying is part of them.
 part proofs/comparisons
 
-import ./books { Books, Sack, Weight }
-import ./depot { Depot, Theft, least_theft, most_theft }
+import ./books { Books, Range, Sack, Weight, Year }
+import ./depot { Depot, least_theft, most_theft }
 import ./evidence { Weighing, explains_each }
 import ./sources { Source }
 
@@ -27,7 +28,7 @@ fn groups_of(sack: Sack, weighings: [Weighing]) -> Groups {
   ]
 }
 
-// How many times the comparison counts what was taken from a sack.
+// How many times the comparison counts what a sack lacks.
 fn times_counted(factors: Comparison, groups: Groups) -> Int {
   (if groups[0] { factors[0] } else { 0 })
     + (if groups[1] { factors[1] } else { 0 })
@@ -35,29 +36,42 @@ fn times_counted(factors: Comparison, groups: Groups) -> Int {
     + (if groups[3] { factors[3] } else { 0 })
 }
 
-// The least and the most that a robbed sack can add to the comparison's total. The spec below calls
-// these too, so they claim that they're exact.
-fn least_share(factors: Comparison, groups: Groups) -> Weight {
-  claim every theft: Theft { result <= times_counted(factors, groups) * theft }
-  claim [1_00, 2_00].any(theft => result == times_counted(factors, groups) * theft)
+// What a sack could lack after its least drying, if the suspect is guilty.
+fn could_lack(sack: Sack, year: Year, suspect: Source) -> Range {
+  claim result.least == if sack.receipt.names(suspect) { 1_00 } else { 0 }
+  claim result.most == 2 * result.least + sack.leeway(year)
 
-  times = times_counted(factors, groups)
-  min(times * least_theft, times * most_theft)
+  leeway = sack.leeway(year)
+  if sack.receipt.names(suspect) {
+    Range { least: least_theft, most: most_theft + leeway }
+  } else {
+    Range { least: 0, most: leeway }
+  }
 }
 
-fn most_share(factors: Comparison, groups: Groups) -> Weight {
-  claim every theft: Theft { result >= times_counted(factors, groups) * theft }
-  claim [1_00, 2_00].any(theft => result == times_counted(factors, groups) * theft)
+// The least and the most that a sack can add to the comparison's total. The spec below calls these
+// too, so they claim that they're exact.
+fn least_share(factors: Comparison, groups: Groups, lack: Range) -> Weight {
+  claim every amount in lack.least..=lack.most { result <= times_counted(factors, groups) * amount }
+  claim [lack.least, lack.most].any(amount => result == times_counted(factors, groups) * amount)
 
   times = times_counted(factors, groups)
-  max(times * least_theft, times * most_theft)
+  min(times * lack.least, times * lack.most)
 }
 
-// In every comparison, thefts from the suspect's sacks could add up to the total.
+fn most_share(factors: Comparison, groups: Groups, lack: Range) -> Weight {
+  claim every amount in lack.least..=lack.most { result >= times_counted(factors, groups) * amount }
+  claim [lack.least, lack.most].any(amount => result == times_counted(factors, groups) * amount)
+
+  times = times_counted(factors, groups)
+  max(times * lack.least, times * lack.most)
+}
+
+// In every comparison, drying and thefts from the suspect's sacks could add up to the total.
 pub spec fn explains_together(books: Books, weighings: [Weighing], suspect: Source) -> Bool {
   opaque
   every factors: Comparison {
-    if is_among(factors, weighings.size) { explains(books.sacks, weighings, factors, suspect) }
+    if is_among(factors, weighings.size) { explains(books, weighings, factors, suspect) }
   }
 }
 
@@ -66,51 +80,52 @@ spec fn is_among(factors: Comparison, weighing_count: Int) -> Bool {
 }
 
 spec fn explains(
-  sacks: [Sack],
+  books: Books,
   weighings: [Weighing],
   factors: Comparison,
   suspect: Source,
 ) -> Bool {
   opaque
-  total = factors[0] * shortage_at(sacks, weighings, 0)
-    + factors[1] * shortage_at(sacks, weighings, 1)
-    + factors[2] * shortage_at(sacks, weighings, 2)
-    + factors[3] * shortage_at(sacks, weighings, 3)
-  least_total(sacks, weighings, factors, suspect)
+  total = factors[0] * shortage_at(books, weighings, 0)
+    + factors[1] * shortage_at(books, weighings, 1)
+    + factors[2] * shortage_at(books, weighings, 2)
+    + factors[3] * shortage_at(books, weighings, 3)
+  least_total(books.sacks, books.year, weighings, factors, suspect)
     <= total
-    <= most_total(sacks, weighings, factors, suspect)
+    <= most_total(books.sacks, books.year, weighings, factors, suspect)
 }
 
-spec fn shortage_at(sacks: [Sack], weighings: [Weighing], at: Int) -> Int {
+spec fn shortage_at(books: Books, weighings: [Weighing], at: Int) -> Int {
   if not 0 <= at < weighings.size { return 0 }
-  sacks.sum(sack => if weighings[at].filter.selects(sack) { sack.honest_weight() } else { 0 })
-    - weighings[at].weight
+  books.sacks.sum(sack => if weighings[at].filter.selects(sack) {
+    sack.heaviest(books.year)
+  } else {
+    0
+  }) - weighings[at].weight
 }
 
 spec fn least_total(
   sacks: [Sack],
+  year: Year,
   weighings: [Weighing],
   factors: Comparison,
   suspect: Source,
 ) -> Int {
-  sacks.sum(sack => if sack.receipt.names(suspect) {
-    least_share(factors, groups_of(sack, weighings))
-  } else {
-    0
-  })
+  sacks.sum(
+    sack => least_share(factors, groups_of(sack, weighings), could_lack(sack, year, suspect))
+  )
 }
 
 spec fn most_total(
   sacks: [Sack],
+  year: Year,
   weighings: [Weighing],
   factors: Comparison,
   suspect: Source,
 ) -> Int {
-  sacks.sum(sack => if sack.receipt.names(suspect) {
-    most_share(factors, groups_of(sack, weighings))
-  } else {
-    0
-  })
+  sacks.sum(
+    sack => most_share(factors, groups_of(sack, weighings), could_lack(sack, year, suspect))
+  )
 }
 
 // There are up to 625 comparisons, so this reads the books once for all of them.
@@ -121,20 +136,20 @@ pub fn fit_together(books: Books, weighings: [Weighing], suspect: Source) -> Boo
 
   count = weighings.size
   shortages = [0, 1, 2, 3].map(at => if at < count { weighings[at].shortage(books) } else { 0 })
-  prove every at in 0..4 { shortages[at] == shortage_at(books.sacks, weighings, at) }
-  prove every at in 0..4 { 0 <= shortages[at] <= most_theft * books.sacks.size }
-  robbed =
-    books.sacks.filter(sack => sack.receipt.names(suspect)).map(sack => groups_of(sack, weighings))
+  prove every at in 0..4 { shortages[at] == shortage_at(books, weighings, at) }
+  lacking = books.sacks
+    .filter(sack => could_lack(sack, books.year, suspect).most > 0)
+    .map(sack => (groups_of(sack, weighings), could_lack(sack, books.year, suspect)))
   for factors in comparisons(count) {
     total = factors[0] * shortages[0]
       + factors[1] * shortages[1]
       + factors[2] * shortages[2]
       + factors[3] * shortages[3]
-    least = robbed.sum(groups => least_share(factors, groups))
-    most = robbed.sum(groups => most_share(factors, groups))
-    prove least == least_total(books.sacks, weighings, factors, suspect)
-    prove most == most_total(books.sacks, weighings, factors, suspect)
-    prove (least <= total <= most) == explains(books.sacks, weighings, factors, suspect)
+    least = lacking.sum(((groups, lack)) => least_share(factors, groups, lack))
+    most = lacking.sum(((groups, lack)) => most_share(factors, groups, lack))
+    prove least == least_total(books.sacks, books.year, weighings, factors, suspect)
+    prove most == most_total(books.sacks, books.year, weighings, factors, suspect)
+    prove (least <= total <= most) == explains(books, weighings, factors, suspect)
     if not least <= total <= most { return false }
   }
 

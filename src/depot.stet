@@ -8,19 +8,35 @@ pub const most_theft: Weight = 2_00
 
 pub type Theft = Weight where least_theft <= it <= most_theft
 
-pub type Depot { pub readonly books: Books, pub readonly culprit: Source, weights: List<Weight> }
+pub type Depot {
+  pub readonly books: Books,
+  pub readonly culprit: Source,
+  weights: List<Weight>,
+  dryings: List<Weight>,
+}
   claim @books.suspects.has(@culprit)
-  claim @weights.size == @books.sacks.size
-  claim every at, sack in @books.sacks { is_true_weight(@weights[at], sack, @culprit) }
+  claim @weights.size == @books.sacks.size and are_within_table(@dryings, @books)
+  claim every at, sack in @books.sacks {
+    is_true_weight(@weights[at], @dryings[at], sack, @culprit)
+  }
+
+// Each sack has dried by an amount that's within its season's range.
+pub spec fn are_within_table(dryings: [Weight], books: Books) -> Bool {
+  dryings.size == books.sacks.size and every at, sack in books.sacks {
+    sack.drying(books.year).least <= dryings[at] <= sack.drying(books.year).most
+  }
+}
 
 // Every sack from the culprit is short, and every other sack has only dried.
-spec fn is_true_weight(weight: Int, sack: Sack, culprit: Source) -> Bool {
-  missing = sack.honest_weight() - weight
+spec fn is_true_weight(weight: Int, drying: Int, sack: Sack, culprit: Source) -> Bool {
+  missing = sack.booked() - drying - weight
   if sack.receipt.names(culprit) { least_theft <= missing <= most_theft } else { missing == 0 }
 }
 
+pub spec fn Depot.weight_of(self, at: Int) -> Int { @weights.get(at) else 0 }
+
 pub spec fn Depot.taken_from(self, at: Int) -> Int {
-  if 0 <= at < @weights.size { @books.sacks[at].honest_weight() - @weights[at] } else { 0 }
+  if 0 <= at < @weights.size { @books.sacks[at].booked() - @dryings[at] - @weights[at] } else { 0 }
 }
 
 // No robbed sack lacks over `limit` more than another.
@@ -35,7 +51,13 @@ pub spec fn Depot.are_thefts_within(self, limit: Int) -> Bool {
 }
 
 // `thefts` says what would be taken from each sack, if it came through the culprit.
-pub fn Depot.new(take books: Books, culprit: Source, thefts: [Theft]) -> Depot {
+pub fn Depot.new(
+  take books: Books,
+  culprit: Source,
+  thefts: [Theft],
+  take dryings: List<Weight>,
+) -> Depot {
+  proved require are_within_table(dryings, books)
   require books.suspects.has(culprit), thefts.size == books.sacks.size
   claim result.books == books and result.culprit == culprit
   claim every at, sack in result.books.sacks {
@@ -47,10 +69,10 @@ pub fn Depot.new(take books: Books, culprit: Source, thefts: [Theft]) -> Depot {
     invariant weights.size == at
 
     taken = if sack.receipt.names(culprit) { thefts[at] } else { 0 }
-    weights.push(sack.honest_weight() - taken)
+    weights.push(sack.booked() - dryings[at] - taken)
   }
 
-  Depot { books, culprit, weights }
+  Depot { books, culprit, weights, dryings }
 }
 
 // The sum of the group's sacks, among the first `end` in the books.
@@ -64,18 +86,21 @@ pub spec fn Depot.sum_of_sacks(self, filter: Filter) -> Int {
   @sum_before(filter, @books.sacks.size)
 }
 
-// After drying, the group lacks one theft for each of its sacks that came through `source`.
-pub spec fn is_explained(sacks: [Sack], filter: Filter, source: Source, weight: Int) -> Bool {
-  honest = sacks.sum(sack => if filter.selects(sack) { sack.honest_weight() } else { 0 })
+// After some drying that the table allows, the group lacks one theft for each of its sacks that
+// came through `source`.
+pub spec fn is_explained(books: Books, filter: Filter, source: Source, weight: Int) -> Bool {
+  sacks = books.sacks
+  heaviest = sacks.sum(sack => if filter.selects(sack) { sack.heaviest(books.year) } else { 0 })
+  leeway = sacks.sum(sack => if filter.selects(sack) { sack.leeway(books.year) } else { 0 })
   count = sacks.count(sack => filter.selects(sack) and sack.receipt.names(source))
-  least_theft * count <= honest - weight <= most_theft * count
+  least_theft * count <= heaviest - weight <= most_theft * count + leeway
 }
 
 pub fn Depot.weigh(self, filter: Filter) -> Weight {
   claim result == @sum_of_sacks(filter)
 
-  // Drying never looks like theft, and never hides it.
-  claim is_explained(@books.sacks, filter, @culprit, result)
+  // Drying never frames anyone: the culprit's guilt always explains the weight.
+  claim is_explained(@books, filter, @culprit, result)
 
   var total = 0
   for at, sack in @books.sacks {

@@ -1,7 +1,7 @@
-import ./samples { small_books, ticking }
+import ./samples { robbed_depot, small_books, ticking }
 
 fn robbed_by(culprit: Source) -> Depot {
-  Depot.new(small_books(), culprit, [1_00, 1_10, 1_20, 1_30, 1_40, 1_50, 2_00])
+  robbed_depot(small_books(), culprit, [1_00, 1_10, 1_20, 1_30, 1_40, 1_50, 2_00])
 }
 
 test "an honest old stack loses more than a robbed new one" {

@@ -1,8 +1,9 @@
 // These press keys at random, and check the rules that have to hold whatever the player does.
 import extra/term_ui as ui
 import extra/tui { Frame, Run }
-import ./depot { Depot, Theft }
+import ./depot { Theft }
 import ./evidence { check_method, check_playable }
+import ./samples { robbed_depot }
 import ./view
 
 // Every key that the desk listens for.
@@ -43,7 +44,7 @@ fn press(edit session: ui.Session, edit desk: Desk, keys: Str) -> Frame {
 // The same books and allowance, with another culprit. `taken` says what each sack would lack.
 fn Desk.robbed_by(self, culprit: Source, taken: [Theft]) -> Desk {
   method = copy @audit.method()
-  robbed = Depot.new(@books(), culprit, taken)
+  robbed = robbed_depot(@books(), culprit, taken)
   if not check_method(robbed.books, method) { panic("a method depends only on the books") }
   if not check_playable(robbed.books, method) { panic("a method depends only on the books") }
   if method.size > @audit.allowance { panic("a method fits its allowance") }

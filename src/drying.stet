@@ -1,15 +1,17 @@
 // The drying table, set beside the selected sacks.
 import extra/term_ui as ui
 import extra/tui { Style }
+import ./books { drying_percent, total_drying }
 import ./desk { Desk }
 import ./sources { Season }
 import ./styles { faint, strong }
-import ./wording { exact_kilos, kilos }
+import ./wording { exact_kilos, kilo_range, kilos }
 
 pub fn show(desk: Desk) {
   ui.text("Grain loses exactly this share of its booked weight as it dries.")
   ui.label("")
   line(desk, "Season", "Stored", "Loses", "Selected kg", "Drying kg", faint)
+  year = desk.books().year
   group = desk.books().group(desk.filter)
   for season in Season.all {
     sacks = group.filter(sack => sack.receipt.season == season)
@@ -17,15 +19,15 @@ pub fn show(desk: Desk) {
       desk,
       season.title,
       season.months_stored.with_noun("month", "months"),
-      "{season.drying_percent}%",
+      "{drying_percent(year, season).least}%",
       kilos(sacks.sum(sack => sack.booked())),
-      exact_kilos(sacks.sum(sack => sack.drying())),
+      kilo_range(total_drying(sacks, year)),
       Style { color: styles.season_color(season) },
     )
   }
 
   booked = desk.books().booked(desk.filter)
-  line(desk, "In all", "", "", kilos(booked), exact_kilos(desk.books().drying(desk.filter)), strong)
+  line(desk, "In all", "", "", kilos(booked), kilo_range(desk.books().drying(desk.filter)), strong)
 
   // The table may cover the notebook, so it repeats the figure that the drying is to be taken from.
   if desk.find_selection() is some(at) {

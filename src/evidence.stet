@@ -1,53 +1,62 @@
 // What follows from the books and the weighings, for someone who doesn't know the culprit.
-import ./books { Books, Filter, Weight, are_distinct }
+import ./books { Books, Filter, Range, Weight, are_distinct }
 import ./comparisons { explains_together, fit_together }
 import ./depot { Depot, is_explained, least_theft, most_theft }
 import ./sources { Source }
 
 pub data Weighing { filter: Filter, weight: Weight }
 
-// The part of the group's loss that drying doesn't account for.
+// The part of the group's loss that the least drying doesn't account for.
 pub fn Weighing.shortage(self, books: Books) -> Weight {
-  books.sacks.sum(sack => if @filter.selects(sack) { sack.honest_weight() } else { 0 }) - @weight
+  books.sacks.sum(sack => if @filter.selects(sack) { sack.heaviest(books.year) } else { 0 })
+    - @weight
 }
 
 // A weighing's line in the notebook.
-pub data Figures { booked: Weight, scales: Weight, lost: Weight, drying: Weight, short: Weight }
+pub data Figures { booked: Weight, scales: Weight, lost: Weight, drying: Range, short: Range }
 
 pub fn Weighing.figures(self, books: Books) -> Figures {
   claim result.booked == books.booked(@filter) and result.scales == @weight
-  claim result.drying == books.drying(@filter) and result.short == @shortage(books)
+  claim result.drying == books.drying(@filter) and result.short.most == @shortage(books)
 
   // The line adds up, although its drying and its shortage are worked out separately.
   claim result.scales + result.lost == result.booked
-  claim result.drying + result.short == result.lost
+  claim result.short.most == result.lost - result.drying.least
+  claim result.short.least == max(result.lost - result.drying.most, 0)
 
   booked = books.booked(@filter)
+  shortage = @shortage(books)
   Figures {
     booked,
     scales: @weight,
     lost: booked - @weight,
     drying: books.drying(@filter),
-    short: @shortage(books),
+    short: Range { least: max(shortage - books.leeway(@filter), 0), most: shortage },
   }
 }
 
-// The fewest and the most robbed sacks that could cause this shortage, in a group of `sacks`.
-pub fn robbed_range(shortage: Weight, sacks: Size) -> (Int, Int) {
-  require shortage >= 0
+// The fewest and the most robbed sacks that could leave a group of `sacks` this short.
+pub fn robbed_range(short: Range, sacks: Size) -> Range {
+  require 0 <= short.least <= short.most
   claim every count: Int {
-    (result.0 <= count <= result.1) == (count <= sacks and 1_00 * count <= shortage <= 2_00 * count)
+    (result.least <= count <= result.most)
+      == (count <= sacks and 1_00 * count <= short.most and short.least <= 2_00 * count)
   }
 
-  (shortage.ceil_div(most_theft), min(shortage / least_theft, sacks))
+  Range { least: short.least.ceil_div(most_theft), most: min(short.most / least_theft, sacks) }
+}
+
+// How many of the group's sacks the clerk says were robbed.
+pub fn Weighing.robbed(self, books: Books) -> Range {
+  robbed_range(@figures(books).short, books.group(@filter).size)
 }
 
 // A suspect is cleared by having too many sacks in the group for its shortage, or too few.
 pub fn Weighing.fits(self, books: Books, suspect: Source) -> Bool {
-  claim result == is_explained(books.sacks, @filter, suspect, @weight)
+  claim result == is_explained(books, @filter, suspect, @weight)
 
   count = books.count(@filter, suspect)
-  least_theft * count <= @shortage(books) <= most_theft * count
+  least_theft * count <= @shortage(books) <= most_theft * count + books.leeway(@filter)
 }
 
 fn could_be_guilty(books: Books, weighings: [Weighing], suspect: Source) -> Bool {
@@ -87,7 +96,7 @@ pub spec fn explains_all(books: Books, weighings: [Weighing], suspect: Source) -
 
 pub spec fn explains_each(books: Books, weighings: [Weighing], suspect: Source) -> Bool {
   every weighing in weighings {
-    is_explained(books.sacks, weighing.filter, suspect, weighing.weight)
+    is_explained(books, weighing.filter, suspect, weighing.weight)
   }
 }
 

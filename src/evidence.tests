@@ -1,12 +1,14 @@
 import random
 import ./books { Receipt, Sack }
 import ./depot { Theft }
-import ./samples { small_books, small_method, ticking }
+import ./samples { mixed_books, robbed_depot, small_books, small_method, stack_of, ticking }
 import ./sources { Shed }
 
 fn left_after(take filter: Filter, weight: Weight) -> List<Str> {
   suspects_left(small_books(), [Weighing { filter, weight }]).map(suspect => suspect.title())
 }
+
+fn exactly(weight: Weight) -> Range { Range { least: weight, most: weight } }
 
 fn each_stack() -> List<Filter> { List.filled_by(4, at => Filter { scope: :stack(at + 1) }) }
 
@@ -33,8 +35,59 @@ test "the size of a shortage says how many sacks were robbed" {
 
 test "a loss is split into drying and shortage" {
   weighing = Weighing { filter: ticking([:shed(:north)]), weight: 137_05 }
-  expect weighing.figures(small_books())
-    == Figures { booked: 145_00, scales: 137_05, lost: 7_95, drying: 6_45, short: 1_50 }
+  expect weighing.figures(small_books()) == Figures {
+    booked: 145_00,
+    scales: 137_05,
+    lost: 7_95,
+    drying: exactly(6_45),
+    short: exactly(1_50),
+  }
+}
+
+test "a shortage gives the fewest and the most robbed sacks" {
+  (short, sacks, least, most) = each(
+    (1_99, 20, 1, 1),
+    (2_00, 20, 1, 2),
+    (2_01, 20, 2, 2),
+    (18_40, 20, 10, 18),
+    (2_00, 1, 1, 1),
+    (18_40, 12, 10, 12),
+  )
+
+  expect robbed_range(exactly(short), sacks) == Range { least, most }
+}
+
+test "in a damp year, a shortage is a range, and a name is cleared by a count that doesn't fit it" {
+  (weight, least_short, most_short, fewest, most) = each(
+    (959_50, 7_50, 18_50, 4, 18),
+    (970_00, 0, 8_00, 0, 8),
+    (978_00, 0, 0, 0, 0),
+    (977_01, 0, 99, 0, 0),
+    (967_00, 0, 11_00, 0, 11),
+    (966_99, 1, 11_01, 1, 11),
+    (950_00, 17_00, 28_00, 9, 20),
+  )
+
+  weighing = Weighing { filter: Filter {}, weight }
+  figures = weighing.figures(mixed_books())
+  expect figures.lost == 1000_00 - weight and figures.drying == Range { least: 22_00, most: 33_00 }
+  expect figures.short == Range { least: least_short, most: most_short }
+  expect weighing.robbed(mixed_books()) == Range { least: fewest, most }
+  for abbots in 0..=20 {
+    left = suspects_left(mixed_books(abbots), [weighing])
+    expect left.has(:supplier(:abbot)) == (fewest <= abbots <= most)
+  }
+}
+
+test "a sack that's in two weighings dried the same in both" {
+  spring = Receipt { stack: 1, shed: :north, supplier: :abbot, season: :spring, cart: :red }
+  winter = Receipt { ..spring, stack: 2, supplier: :birch, season: :winter }
+  sacks = stack_of(spring, 10) + stack_of(winter, 5)
+  books = Books { year: :damp, suspects: [:supplier(:abbot), :supplier(:birch)], sacks }
+  alone = Weighing { filter: Filter { scope: :stack(1) }, weight: 470_00 }
+  both = Weighing { filter: Filter {}, weight: 717_50 }
+  expect suspects_left(books, [each(alone, both)]) == books.suspects
+  expect suspects_left(books, [alone, both]) == [:supplier(:abbot)]
 }
 
 test "one heavily robbed sack can pass for two lightly robbed ones, but not for three" {
@@ -63,14 +116,14 @@ test "a method that the player couldn't tick or weigh is rejected" {
 
 test "a complete method finds any culprit, whatever was taken" (thefts: [Theft; 7]) {
   culprit = small_books().suspects[each(0..8)]
-  robbed = Depot.new(small_books(), culprit, thefts)
+  robbed = robbed_depot(small_books(), culprit, thefts)
   expect suspects_left(small_books(), follow(each_stack(), robbed)) == [culprit]
 }
 
 test "a solution stops at the weighing that leaves one suspect" {
   (culprit, needed) =
     each((Source.season(:winter), 4), (Source.supplier(:birch), 3), (Source.shed(:north), 2))
-  weighings = follow(small_method(), Depot.new(small_books(), culprit, [1_50; 7]))
+  weighings = follow(small_method(), robbed_depot(small_books(), culprit, [1_50; 7]))
   expect until_solved(small_books(), weighings) == weighings[..needed]
 }
 
@@ -80,7 +133,8 @@ type Groups = [Bool; 4]
 // Whether the Red cart is still a suspect, if it brought these sacks and the weighings lack this
 // many kilograms. Each sack is in a shed of its own, so that ticks can select any of them.
 fn is_red_left(sacks: [Groups], shortages: [Int]) -> Bool {
-  var books = Books { suspects: [:cart(:red)], sacks: [] }, weighings = List<Weighing>()
+  var books = Books { year: :usual, suspects: [:cart(:red)], sacks: [] }
+  var weighings = List<Weighing>()
   for at in 0..sacks.size {
     receipt = Receipt {
       stack: at + 1,

@@ -4,7 +4,7 @@ import extra/tui { Style }
 import ./desk { Desk }
 import ./evidence { Figures, Weighing }
 import ./styles { bad, faint, good, plain, strong }
-import ./wording { exact_kilos, kilos, theft_range }
+import ./wording { exact_kilos, kilo_range, kilos, sack_range, theft_range }
 
 // There's a row for each weighing in the allowance, so the screen doesn't shift as they're spent.
 pub fn show(edit desk: Desk) {
@@ -53,8 +53,8 @@ fn entry(desk: Desk, number: Int, weighing: Weighing, is_selected: Bool) {
     figure(exact_kilos(lost), 9)
     figure(wording.percent(lost, booked), 6)
     if desk.is_drying_worked_out() {
-      figure(exact_kilos(drying), 8)
-      if short == 0 { figure("none", 8, good) } else { figure(exact_kilos(short), 8, bad) }
+      figure(kilo_range(drying), 8)
+      if short.most == 0 { figure("none", 8, good) } else { figure(kilo_range(short), 8, bad) }
     }
   })
 }
@@ -62,13 +62,12 @@ fn entry(desk: Desk, number: Int, weighing: Weighing, is_selected: Bool) {
 pub fn reading(desk: Desk, weighing: Weighing) -> Text {
   figures = weighing.figures(desk.books())
   lost = exact_kilos(figures.lost)
-  shortage = figures.short
+  robbed = weighing.robbed(desk.books())
   if not desk.is_drying_worked_out() {
     "These sacks have lost {lost} kg. Take off their drying. Whatever remains was stolen, at {theft_range()} from each of the source's sacks."
-  } else if shortage == 0 {
+  } else if robbed.most == 0 {
     "These sacks have lost {lost} kg, and all of that is drying. Every name that has a sack here is innocent."
   } else {
-    robbed = wording.robbed_sacks(shortage, desk.books().group(weighing.filter).size)
-    "These sacks are {exact_kilos(shortage)} kg short after drying. At {theft_range()} a sack, the source is a name that has {robbed} here."
+    "These sacks are {kilo_range(figures.short)} kg short after drying. At {theft_range()} a sack, the source is a name that has {sack_range(robbed)} here."
   }
 }

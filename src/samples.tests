@@ -1,5 +1,6 @@
 // A depot that's small enough to work out by hand.
-import ./books { Books, Filter, Receipt, Sack }
+import ./books { Books, Filter, Receipt, Sack, Weight, Year }
+import ./depot { Depot, Theft }
 import ./sources { Source }
 
 // Stack  Shed   Supplier  Season  Cart  Sacks
@@ -7,12 +8,13 @@ import ./sources { Source }
 //     2  North  Birch     Winter  Blue  45
 //     3  River  Abbot     Winter  Blue  55, 50, 50
 //     4  River  Birch     Winter  Red   50
-pub fn small_books() -> Books {
+pub fn small_books(year: Year = :usual) -> Books {
   first = Receipt { stack: 1, shed: :north, supplier: :abbot, season: :spring, cart: :red }
   second = Receipt { stack: 2, shed: :north, supplier: :birch, season: :winter, cart: :blue }
   third = Receipt { stack: 3, shed: :river, supplier: :abbot, season: :winter, cart: :blue }
   fourth = Receipt { stack: 4, shed: :river, supplier: :birch, season: :winter, cart: :red }
   Books {
+    year,
     suspects: [
       :shed(:north),
       :shed(:river),
@@ -45,4 +47,33 @@ pub fn small_method() -> List<Filter> {
     ticking([:shed(:river), :supplier(:abbot)]),
     ticking([:shed(:river), :supplier(:birch)]),
   ]
+}
+
+// Each sack has dried as little as the table allows.
+pub fn robbed_depot(take books: Books, culprit: Source, thefts: [Theft]) -> Depot {
+  dryings = books.sacks.map(sack => sack.drying(books.year).least)
+  Depot.new(books, culprit, thefts, dryings)
+}
+
+// Sacks that are booked at 50 kg each.
+pub fn stack_of(receipt: Receipt, count: Size) -> List<Sack> {
+  List.filled_by(count, at => Sack { receipt, number: at + 1, kilos: 50 })
+}
+
+// A damp year's 4 sacks from Spring, 6 from Autumn and 10 from Winter, in stacks of one. Abbot
+// supplied the first `abbots` of them, and Birch the rest.
+pub fn mixed_books(abbots: Size = 8) -> Books {
+  sacks = List.filled_by(20, at => {
+    receipt = Receipt {
+      stack: at + 1,
+      shed: :north,
+      supplier: if at < abbots { :abbot } else { :birch },
+      season: if at < 4 { :spring } else if at < 10 { :autumn } else { :winter },
+      cart: :red,
+    }
+
+    Sack { receipt, number: 1, kilos: 50 }
+  })
+
+  Books { year: :damp, suspects: [:supplier(:abbot), :supplier(:birch)], sacks }
 }

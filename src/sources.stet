@@ -21,13 +21,12 @@ pub table Supplier | title: Str {
   hale             | "Hale"
 }
 
-// This is also the drying table. The audit is at the end of winter, so spring's grain is the
-// oldest.
-pub table Season | title: Str | months_stored: Int | drying_percent: Int {
-  spring         | "Spring"   | 10                 | 6
-  summer         | "Summer"   | 7                  | 5
-  autumn         | "Autumn"   | 4                  | 3
-  winter         | "Winter"   | 1                  | 1
+// The audit is at the end of winter, so spring's grain is the oldest.
+pub table Season | title: Str | months_stored: Int {
+  spring         | "Spring"   | 10
+  summer         | "Summer"   | 7
+  autumn         | "Autumn"   | 4
+  winter         | "Winter"   | 1
 }
 
 pub table Cart | title: Str {

@@ -50,7 +50,7 @@ test "an Inspector isn't told how much is drying" {
   var desk = Desk.new(:inspector, 1)
   screen = play(edit desk, "w").text()
   expect screen.contains("668.27") and screen.contains("Take off their drying")
-  expect not screen.contains(wording.exact_kilos(desk.books().drying(desk.filter)))
+  expect not screen.contains(wording.kilo_range(desk.books().drying(desk.filter)))
 }
 
 test "an empty group isn't weighed" {
@@ -84,7 +84,7 @@ test "an Inspector's drying table has only the rates and the booked weights" {
   var desk = Desk.new(:inspector, 1)
   screen = play(edit desk, "d").text()
   expect screen.contains("6%") and not screen.contains("Drying kg")
-  expect not screen.contains(wording.exact_kilos(desk.books().drying(desk.filter)))
+  expect not screen.contains(wording.kilo_range(desk.books().drying(desk.filter)))
 }
 
 test "keys don't reach the desk while the drying table is open" {

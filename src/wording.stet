@@ -1,7 +1,6 @@
 // Puts weights and groups into words.
-import ./books { Books, Filter, Weight, kilogram }
+import ./books { Books, Filter, Range, Weight, kilogram }
 import ./depot { least_theft, most_theft }
-import ./evidence { robbed_range }
 import ./sources { Facet, Source }
 
 // Kilograms with both decimal places, which is every digit that a Weight has.
@@ -13,6 +12,12 @@ pub fn exact_kilos(weight: Weight) -> Text {
 
 // Leaves off ".00", as the books do.
 pub fn kilos(weight: Weight) -> Text { exact_kilos(weight).trim_suffix(".00") }
+
+// A range whose ends are equal is just one figure.
+pub fn kilo_range(range: Range) -> Text {
+  least = exact_kilos(range.least)
+  if range.least == range.most { least } else { "{least} to {exact_kilos(range.most)}" }
+}
 
 pub fn group_name(books: Books, filter: Filter) -> Text {
   match filter.scope {
@@ -43,10 +48,9 @@ pub fn percent(part: Weight, whole: Weight) -> Text {
 
 pub fn theft_range() -> Text { "{kilos(least_theft)} to {kilos(most_theft)} kg" }
 
-// How many robbed sacks it would take to cause this shortage, in a group of `sacks`.
-pub fn robbed_sacks(shortage: Weight, sacks: Size) -> Text {
-  (fewest, most) = robbed_range(shortage, sacks)
-  if fewest == most { most.with_noun("sack", "sacks") } else { "{fewest} to {most} sacks" }
+pub fn sack_range(range: Range) -> Text {
+  Range { least, most } = range
+  if least == most { most.with_noun("sack", "sacks") } else { "{least} to {most} sacks" }
 }
 
 pub fn full_name(source: Source) -> Text {

@@ -10,6 +10,8 @@ test "a group is named in the order of the books, whichever tick came first" {
 }
 
 expect percent(6_45, 145_00) == "4.4%" and percent(2, 3) == "66.7%"
-expect robbed_sacks(1_99, 20) == "1 sack" and robbed_sacks(2_00, 20) == "1 to 2 sacks"
-expect robbed_sacks(2_01, 20) == "2 sacks" and robbed_sacks(18_40, 20) == "10 to 18 sacks"
-expect robbed_sacks(2_00, 1) == "1 sack" and robbed_sacks(18_40, 12) == "10 to 12 sacks"
+expect kilo_range(Range { least: 7_50, most: 18_50 }) == "7.50 to 18.50"
+expect kilo_range(Range { least: 5_00, most: 5_00 }) == "5.00"
+expect sack_range(Range { least: 1, most: 1 }) == "1 sack"
+expect sack_range(Range { least: 2, most: 2 }) == "2 sacks"
+expect sack_range(Range { least: 10, most: 18 }) == "10 to 18 sacks"

@@ -6,52 +6,51 @@ pub proof fn culprit_explains(depot: Depot, weighings: [Weighing]) {
   require every weighing in weighings { weighing.weight == depot.sum_of_sacks(weighing.filter) }
   claim explains_together(depot.books, weighings, depot.culprit)
 
-  sacks = depot.books.sacks
-  prove every factors: Comparison { explains(sacks, weighings, factors, depot.culprit) } by {
-    bound_total_before(depot, weighings, factors, sacks.size)
+  prove every factors: Comparison { explains(depot.books, weighings, factors, depot.culprit) } by {
+    bound_total_before(depot, weighings, factors, depot.books.sacks.size)
   }
 }
 
-// What was taken from a weighing's sacks, among the first `end` in the books.
-spec fn taken_before(depot: Depot, weighings: [Weighing], at: Int, end: Int) -> Int {
+// What a weighing's sacks lack after their least drying, among the first `end` in the books.
+spec fn lacking_before(depot: Depot, weighings: [Weighing], at: Int, end: Int) -> Int {
   if not 0 <= at < weighings.size or not 0 <= end <= depot.books.sacks.size { return 0 }
   filter = weighings[at].filter
-  depot.books.sacks[..end].sum(sack => if filter.selects(sack) { sack.honest_weight() } else { 0 })
-    - depot.sum_before(filter, end)
+  depot.books.sacks[..end].sum(sack => if filter.selects(sack) {
+    sack.heaviest(depot.books.year)
+  } else {
+    0
+  }) - depot.sum_before(filter, end)
 }
 
 spec fn total_before(depot: Depot, weighings: [Weighing], factors: Comparison, end: Int) -> Int {
-  factors[0] * taken_before(depot, weighings, 0, end)
-    + factors[1] * taken_before(depot, weighings, 1, end)
-    + factors[2] * taken_before(depot, weighings, 2, end)
-    + factors[3] * taken_before(depot, weighings, 3, end)
+  factors[0] * lacking_before(depot, weighings, 0, end)
+    + factors[1] * lacking_before(depot, weighings, 1, end)
+    + factors[2] * lacking_before(depot, weighings, 2, end)
+    + factors[3] * lacking_before(depot, weighings, 3, end)
 }
 
-// Each sack in turn adds its theft to the total, as many times as the comparison counts it.
+// Each sack in turn adds what it lacks to the total, as many times as the comparison counts it.
 proof fn bound_total_before(depot: Depot, weighings: [Weighing], factors: Comparison, end: Int) {
   require 0 <= end <= depot.books.sacks.size
   decreases end
-  claim least_total(depot.books.sacks[..end], weighings, factors, depot.culprit)
+  claim least_total(depot.books.sacks[..end], depot.books.year, weighings, factors, depot.culprit)
     <= total_before(depot, weighings, factors, end)
-    <= most_total(depot.books.sacks[..end], weighings, factors, depot.culprit)
+    <= most_total(depot.books.sacks[..end], depot.books.year, weighings, factors, depot.culprit)
 
   if end > 0 {
     bound_total_before(depot, weighings, factors, end - 1)
     sack = depot.books.sacks[end - 1]
     groups = groups_of(sack, weighings)
-    taken = depot.taken_from(end - 1)
-    share = times_counted(factors, groups) * taken
+    lacking = sack.heaviest(depot.books.year) - depot.weight_of(end - 1)
+    share = times_counted(factors, groups) * lacking
     prove every at in 0..4 {
-      taken_before(depot, weighings, at, end)
-        == taken_before(depot, weighings, at, end - 1) + if groups[at] { taken } else { 0 }
+      lacking_before(depot, weighings, at, end)
+        == lacking_before(depot, weighings, at, end - 1) + if groups[at] { lacking } else { 0 }
     }
 
-    prove if sack.receipt.names(depot.culprit) {
-      least_share(factors, groups) <= share <= most_share(factors, groups)
-    } else {
-      taken == 0
-    }
-
+    lack = could_lack(sack, depot.books.year, depot.culprit)
+    prove lack.least <= lacking <= lack.most
+    prove least_share(factors, groups, lack) <= share <= most_share(factors, groups, lack)
     prove total_before(depot, weighings, factors, end)
       == total_before(depot, weighings, factors, end - 1) + share
   }
@@ -64,18 +63,17 @@ pub proof fn explains_fewer(books: Books, weighings: [Weighing], suspect: Source
 
   fewer = weighings[..count]
   prove every factors: Comparison {
-    if is_among(factors, count) { explains(books.sacks, fewer, factors, suspect) }
+    if is_among(factors, count) { explains(books, fewer, factors, suspect) }
   } by {
     prove is_among(factors, weighings.size)
-    prove explains(books.sacks, weighings, factors, suspect)
+    prove explains(books, weighings, factors, suspect)
     prove every sack in books.sacks {
       times_counted(factors, groups_of(sack, fewer))
         == times_counted(factors, groups_of(sack, weighings))
     }
 
     prove every at in 0..4 {
-      factors[at] * shortage_at(books.sacks, fewer, at)
-        == factors[at] * shortage_at(books.sacks, weighings, at)
+      factors[at] * shortage_at(books, fewer, at) == factors[at] * shortage_at(books, weighings, at)
     }
   }
 }
