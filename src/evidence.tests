@@ -2,7 +2,7 @@ import random
 import ./books { Receipt, Sack }
 import ./depot { Theft }
 import ./samples { mixed_books, robbed_depot, small_books, small_method, stack_of, ticking }
-import ./sources { Shed }
+import ./sources { Cart, Season, Shed }
 
 fn left_after(take filter: Filter, weight: Weight) -> List<Str> {
   suspects_left(small_books(), [Weighing { filter, weight }]).map(suspect => suspect.title())
@@ -130,8 +130,18 @@ test "a solution stops at the weighing that leaves one suspect" {
 // Which of four weighings a sack is in.
 type Groups = [Bool; 4]
 
+// Each sack is in a shed of its own, so that ticks can select any of them.
+fn ticks_for(sacks: [Groups], group: Size) -> Filter {
+  var filter = ticking([:shed(:long)])  // It's empty, but no ticks would select everything.
+  for at, sack in sacks {
+    if sack[group] { filter.toggle(:shed(Shed.all[at])) }
+  }
+
+  filter
+}
+
 // Whether the Red cart is still a suspect, if it brought these sacks and the weighings lack this
-// many kilograms. Each sack is in a shed of its own, so that ticks can select any of them.
+// many kilograms.
 fn is_red_left(sacks: [Groups], shortages: [Int]) -> Bool {
   var books = Books { year: :usual, suspects: [:cart(:red)], sacks: [] }
   var weighings = List<Weighing>()
@@ -148,11 +158,7 @@ fn is_red_left(sacks: [Groups], shortages: [Int]) -> Bool {
   }
 
   for group, shortage in shortages {
-    var filter = ticking([:shed(:long)])  // It's empty, but no ticks would select everything.
-    for at, sack in sacks {
-      if sack[group] { filter.toggle(:shed(Shed.all[at])) }
-    }
-
+    filter = ticks_for(sacks, group)
     weighings.push(Weighing { filter, weight: 47_00 * books.group(filter).size - 1_00 * shortage })
   }
 
@@ -214,4 +220,94 @@ test "it can take three weighings to clear a suspect, or four with one counted t
 
   expect not can_be_stolen(sacks, shortages.map(kilos => 6 * kilos))
   expect not is_red_left(sacks, shortages)
+}
+
+// A sack of 50 kg in a damp year, and whether the Red cart brought it.
+data DampSack { groups: Groups, season: Season, is_red: Bool }
+
+// What it could have lost if the Red cart is guilty, in half kilograms.
+fn DampSack.could_lose(self) -> (Int, Int) {
+  (least, most) = match @season {
+    :spring => (4, 8)
+    :summer => (4, 6)
+    :autumn => (3, 4)
+    :winter => (1, 1)
+  }
+
+  if @is_red { (least + 2, most + 4) } else { (least, most) }
+}
+
+// The slow model tries every loss from every sack, in sixths of a half kilogram.
+fn can_be_lost(sacks: [DampSack], sixths: [Int]) -> Bool {
+  for group, lost in sixths {
+    (least, most) = total_loss(sacks, group)
+    if not 6 * least <= lost <= 6 * most { return false }
+  }
+
+  sack = sacks.first() else return true
+  (least, most) = sack.could_lose()
+  for loss in 6 * least..=6 * most {
+    rest = List.filled_by(sixths.size, at => if sack.groups[at] {
+      sixths[at] - loss
+    } else {
+      sixths[at]
+    })
+
+    if can_be_lost(sacks[1..], rest) { return true }
+  }
+
+  false
+}
+
+fn total_loss(sacks: [DampSack], group: Size) -> (Int, Int) {
+  weighed = sacks.filter(sack => sack.groups[group])
+  (weighed.sum(sack => sack.could_lose().0), weighed.sum(sack => sack.could_lose().1))
+}
+
+fn is_red_left_in_damp(sacks: [DampSack], halves: [Int]) -> Bool {
+  var books = Books { year: :damp, suspects: [:cart(:red)], sacks: [] }
+  for at, sack in sacks {
+    cart: Cart = if sack.is_red { :red } else { :blue }
+    receipt = Receipt {
+      stack: at + 1,
+      shed: Shed.all[at],
+      supplier: :abbot,
+      season: sack.season,
+      cart,
+    }
+
+    books.sacks.append(stack_of(receipt, 1))
+  }
+
+  weighings = List.filled_by(halves.size, group => {
+    filter = ticks_for(sacks.map(sack => sack.groups), group)
+    Weighing { filter, weight: books.booked(filter) - 50 * halves[group] }
+  })
+
+  not suspects_left(books, weighings).is_empty()
+}
+
+test "in a damp year, a suspect is left exactly when some drying and thefts give the readings" (
+  seed: Int,
+) {
+  set_time_limit(120s)
+  var rng = random.new(seed)
+  for _ in 0..10 {
+    sacks = List.filled_by(rng.between(0, 5), _ => {
+      DampSack {
+        groups: draw_groups(edit rng),
+        season: Season.all[rng.below(4)],
+        is_red: rng.below(2) == 0,
+      }
+    })
+
+    // Most of the losses are possible by themselves.
+    halves = List.filled_by(rng.between(0, 4), group => {
+      (least, most) = total_loss(sacks, group)
+      margin = if rng.below(4) == 0 { 1 } else { 0 }
+      rng.between(max(least - margin, 0), most + margin)
+    })
+
+    expect is_red_left_in_damp(sacks, halves) == can_be_lost(sacks, halves.map(lost => 6 * lost))
+  }
 }
