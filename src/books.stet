@@ -179,16 +179,18 @@ pub fn Books.leeway(self, filter: Filter) -> Weight {
   @sacks.sum(sack => if filter.selects(sack) { sack.leeway(@year) } else { 0 })
 }
 
-pub data Stack { receipt: Receipt, sacks: Size, booked: Weight }
+pub data Stack { receipt: Receipt, sacks: Size, booked: Weight, leeway: Weight }
 
 // The stacks that the group's sacks are in, counting only those sacks.
 pub fn Books.stacks(self, filter: Filter) -> List<Stack> {
   var stacks = Map<Size, Stack>()
   for sack in @group(filter) {
     receipt = sack.receipt
-    edit stack = stacks.get_or_insert(receipt.stack, Stack { receipt, sacks: 0, booked: 0 })
+    edit stack =
+      stacks.get_or_insert(receipt.stack, Stack { receipt, sacks: 0, booked: 0, leeway: 0 })
     stack.sacks += 1
     stack.booked += sack.booked()
+    stack.leeway += sack.leeway(@year)
   }
 
   stacks.values()

@@ -100,15 +100,19 @@ pub spec fn explains_each(books: Books, weighings: [Weighing], suspect: Source) 
   }
 }
 
-// Whether some shortage could be caused by either number of robbed sacks.
-spec fn can_be_confused(count: Int, other: Int) -> Bool {
-  least_theft * max(count, other) <= most_theft * min(count, other)
+// Whether some reading could be caused by either number of robbed sacks, in a group whose drying
+// has this much leeway.
+spec fn can_be_confused(count: Int, other: Int, leeway: Int) -> Bool {
+  least_theft * max(count, other) <= most_theft * min(count, other) + leeway
 }
 
-pub fn are_far_apart(count: Int, other: Int) -> Bool {
-  claim if count >= 0 and other >= 0 { result == not can_be_confused(count, other) }
+pub fn are_far_apart(count: Int, other: Int, leeway: Weight) -> Bool {
+  claim if count >= 0 and other >= 0 and leeway >= 0 {
+    result == not can_be_confused(count, other, leeway)
+  }
 
-  most_theft * count < least_theft * other or most_theft * other < least_theft * count
+  most_theft * count + leeway < least_theft * other
+    or most_theft * other + leeway < least_theft * count
 }
 
 // A method is a list of groups to weigh. It's complete if, for any two suspects, one of its
@@ -117,7 +121,11 @@ pub spec fn is_complete(books: Books, method: [Filter]) -> Bool {
   every one in books.suspects {
     every other in books.suspects {
       one == other or any filter in method {
-        not can_be_confused(books.count(filter, one), books.count(filter, other))
+        not can_be_confused(
+          books.count(filter, one),
+          books.count(filter, other),
+          books.leeway(filter),
+        )
       }
     }
   }
@@ -128,18 +136,19 @@ pub fn check_method(books: Books, method: [Filter]) -> Bool {
 
   counts: List<List<Int>> =
     books.suspects.map(suspect => method.map(filter => books.count(filter, suspect)))
+  leeways = method.map(filter => books.leeway(filter))
   for i, one in books.suspects {
     for j, other in books.suspects {
-      if one != other and not are_told_apart(counts[i], counts[j]) { return false }
+      if one != other and not are_told_apart(counts[i], counts[j], leeways) { return false }
     }
   }
 
   true
 }
 
-fn are_told_apart(counts: [Int], others: [Int]) -> Bool {
+fn are_told_apart(counts: [Int], others: [Int], leeways: [Weight]) -> Bool {
   for at, count in counts {
-    if are_far_apart(count, others[at]) { return true }
+    if are_far_apart(count, others[at], leeways[at]) { return true }
   }
 
   false

@@ -91,14 +91,26 @@ test "a sack that's in two weighings dried the same in both" {
 }
 
 test "one heavily robbed sack can pass for two lightly robbed ones, but not for three" {
-  expect not are_far_apart(1, 2) and are_far_apart(1, 3) and are_far_apart(3, 1)
-  expect are_far_apart(0, 1) and not are_far_apart(0, 0)
+  expect not are_far_apart(1, 2, 0) and are_far_apart(1, 3, 0) and are_far_apart(3, 1, 0)
+  expect are_far_apart(0, 1, 0) and not are_far_apart(0, 0, 0)
+}
+
+test "a kilogram of leeway in the drying can pass for a robbed sack" {
+  expect are_far_apart(0, 1, 99) and not are_far_apart(0, 1, 1_00)
+  expect are_far_apart(5, 1, 2_99) and not are_far_apart(5, 1, 3_00)
 }
 
 test "a method that could leave two suspects is rejected" {
   expect check_method(small_books(), each_stack())
   expect not check_method(small_books(), each_stack()[..2])
   expect not check_method(small_books(), [])
+}
+
+test "a method that relies on old grain is rejected in a damp year" {
+  // Only the whole depot tells Birch's 2 sacks from Winter's 5, and Spring's drying could hide
+  // that.
+  method = [Filter {}] + each_stack()[..2] + each_stack()[3..]
+  expect check_method(small_books(), method) and not check_method(small_books(:damp), method)
 }
 
 test "a method that the player couldn't tick or weigh is rejected" {

@@ -1,15 +1,15 @@
 // Searches for a complete method, from the books alone. It changes one tick at a time, and keeps
 // each change that leaves no more pairs of suspects confused than before.
 import random { Rng }
-import ./books { Books, Filter, Stack }
+import ./books { Books, Filter, Stack, Weight }
 import ./evidence { are_far_apart, check_method, check_playable, is_complete, is_playable }
 import ./sources { Facet, Source }
 
 // Dealing new books is quicker than searching for longer than this.
 const attempts = 3000
 
-// A group, and how many of its sacks came through each suspect.
-type Trial { filter: Filter, counts: List<Int> }
+// A group, how many of its sacks came through each suspect, and how much its drying could hide.
+type Trial { filter: Filter, counts: List<Int>, leeway: Weight }
 
 fn Trial.new(take filter: Filter, suspects: [Source], stacks: [Stack]) -> Trial {
   group = stacks.filter(stack => filter.admits(stack.receipt))
@@ -17,14 +17,16 @@ fn Trial.new(take filter: Filter, suspects: [Source], stacks: [Stack]) -> Trial 
     group.sum(stack => if stack.receipt.names(suspect) { stack.sacks } else { 0 })
   })
 
-  Trial { filter, counts }
+  Trial { filter, counts, leeway: group.sum(stack => stack.leeway) }
 }
 
 fn confused_pairs(trials: [Trial], suspect_count: Size) -> Int {
   var pairs = 0
   for one in 0..suspect_count {
     for other in 0..one {
-      if not trials.any(trial => are_far_apart(trial.counts[one], trial.counts[other])) {
+      if not trials.any(
+        trial => are_far_apart(trial.counts[one], trial.counts[other], trial.leeway)
+      ) {
         pairs += 1
       }
     }

@@ -5,6 +5,11 @@ test "it finds a method when there are enough weighings" {
   expect find_method(small_books(), 3, edit rng) is not none
 }
 
+test "it finds a method in a damp year too" {
+  var rng = random.new(each(0..10))
+  expect find_method(small_books(:damp), 4, edit rng) is not none
+}
+
 test "it gives up when there are too few" {
   var rng = random.new(1)
   expect find_method(small_books(), 1, edit rng) is none
