@@ -1,9 +1,9 @@
 // Deals the cases. A rank and a number always give the same one.
 import random { Rng }
 import ./audit { Audit }
-import ./books { Books, Receipt, Sack, SackKilos }
+import ./books { Books, Receipt, Sack, SackKilos, Weight }
 import ./comparisons { most_weighings }
-import ./depot { Depot, Theft, least_theft, most_theft }
+import ./depot { Depot, Theft, are_within_table, least_theft, most_theft }
 import ./planner
 import ./sources { Cart, Season, Shed, Source, Supplier }
 
@@ -26,6 +26,9 @@ const fewest_sacks_in_stack = 2
 
 // How far one theft strays from the thief's habit.
 const theft_spread = 10
+
+// How far one sack's drying strays from its season's lean, as a percentage of the season's range.
+const drying_spread = 10
 
 // Returns `size` cards in a random order, with each choice about as common as the others.
 fn deck<T: Copy>(choices: [T], size: Size, edit rng: Rng) -> List<T> {
@@ -114,12 +117,24 @@ fn draw_thefts(count: Size, edit rng: Rng) -> List<Theft> {
   thefts
 }
 
+// Each season leans one way. If each sack's drying were drawn afresh, a big group's would always be
+// near the middle of its range.
+fn draw_dryings(books: Books, edit rng: Rng) -> List<Weight> {
+  claim are_within_table(result, books)
+
+  leans = Season.all.map(_ => rng.between(drying_spread, 100 - drying_spread))
+  books.sacks.map(sack => {
+    percent = leans[Int(sack.receipt.season)] + rng.between(-drying_spread, drying_spread)
+    sack.drying(books.year).least + sack.leeway(books.year) * percent / 100
+  })
+}
+
 fn rob(take books: Books, edit rng: Rng) -> Depot {
   claim result.books == books and result.are_thefts_within(20)
 
   culprit = books.suspects[rng.below(books.suspects.size)]
   thefts = draw_thefts(books.sacks.size, edit rng)
-  dryings = books.sacks.map(sack => sack.drying(books.year).least)
+  dryings = draw_dryings(books, edit rng)
   Depot.new(books, culprit, thefts, dryings)
 }
 

@@ -1,5 +1,5 @@
 import ./audit { Verdict }
-import ./books { Filter }
+import ./books { Filter, Range }
 import ./evidence { suspects_left }
 
 fn peek(take audit: Audit) -> Verdict {
@@ -88,4 +88,48 @@ test "over many cases, the thefts take the whole range from 1 to 2 kg" {
   var rng = random.new(1), thefts = List<Theft>()
   for _ in 0..1000 { thefts.append(draw_thefts(20, edit rng)) }
   expect thefts.min() == 1_00 and thefts.max() == 2_00
+}
+
+// How far along its season's range each of the season's sacks dried, from 0 to 100.
+fn places_in_range(books: Books, dryings: [Weight], season: Season) -> List<F64> {
+  var places = List<F64>()
+  for at, sack in books.sacks {
+    if sack.receipt.season != season { continue }
+    Range { least, most } = sack.drying(:damp)
+    places.push(100.0 * F64(dryings[at] - least) / F64(most - least))
+  }
+
+  places.sorted_by(place => place)
+}
+
+test "in a damp year a season's sacks differ but lean one way, anywhere from low to high" {
+  var rng = random.new(1), lowest = 100.0, highest = 0.0
+  season = each(Season.spring, Season.summer, Season.autumn)
+  books = Books { ..write_books(4, edit rng), year: :damp }
+  for _ in 0..500 {
+    [low, .., high] = places_in_range(books, draw_dryings(books, edit rng), season) else {
+      panic("a season has six stacks")
+    }
+
+    expect 0.0 < high - low < 23.0  // That's a fifth of the range, and rounding.
+    (lowest, highest) = (min(lowest, low), max(highest, high))
+  }
+
+  expect lowest == 0.0 and highest == 100.0
+}
+
+test "a season's lean has nothing to do with who is guilty" {
+  var rng = random.new(1), high_leans = Map<Source, Int>()
+  books = Books { ..write_books(4, edit rng), year: :damp }
+  spring = Filter { ticked: [:season(:spring)] }
+  Range { least, most } = books.drying(spring)
+  for _ in 0..400 * books.suspects.size {
+    depot = rob(books, edit rng)
+    theft = 1_50 * books.count(spring, depot.culprit)  // on average
+    drying = books.booked(spring) - depot.weigh(spring) - theft
+    if drying > (least + most) / 2 { high_leans.increment(depot.culprit) }
+  }
+
+  // That's within four standard deviations of 200.
+  expect books.suspects.all(suspect => 145 <= (high_leans.get(suspect) else 0) <= 255)
 }
