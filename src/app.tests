@@ -12,7 +12,8 @@ fn screen_after(keys: Str) -> Text {
 
 test "the title screen starts a case at the chosen rank" {
   expect screen_after("\r").contains("Apprentice, case")
-  expect screen_after("{each("j", "\x1b[B", "jjjk")}\r").contains("Auditor, case")
+  expect screen_after("{each("j", "\x1b[B", "jjjjkk")}\r").contains("Auditor, case")
+  expect screen_after("jjj\r").contains("Assessor, case")
 }
 
 test "leaving an open case asks first, and leaving a closed one doesn't" {

@@ -1,18 +1,20 @@
 // Deals the cases. A rank and a number always give the same one.
 import random { Rng }
 import ./audit { Audit }
-import ./books { Books, Receipt, Sack, SackKilos, Weight }
+import ./books { Books, Receipt, Sack, SackKilos, Weight, Year }
 import ./comparisons { most_weighings }
 import ./depot { Depot, Theft, are_within_table, least_theft, most_theft }
 import ./planner
 import ./sources { Cart, Season, Shed, Source, Supplier }
 
 // `breadth` is the number of sheds, of suppliers and of carts.
-pub table Rank | title: Str | breadth: Size | allowance: Size | is_drying_worked_out: Bool
-    | are_names_struck: Bool {
-  apprentice | "Apprentice" | 3 | 4 | true  | true
-  auditor    | "Auditor"    | 5 | 4 | true  | false
-  inspector  | "Inspector"  | 7 | 3 | false | false
+// A rank's place in this table seeds its cases, so a new one goes last.
+pub table Rank | title: Str | breadth: Size | allowance: Size | year: Year
+    | is_drying_worked_out: Bool | are_names_struck: Bool {
+  apprentice | "Apprentice" | 3 | 4 | :usual | true  | true
+  auditor    | "Auditor"    | 5 | 4 | :usual | true  | false
+  inspector  | "Inspector"  | 7 | 3 | :usual | false | false
+  assessor   | "Assessor"   | 4 | 4 | :damp  | true  | false
 }
 
 // A further weighing wouldn't be compared with the others.
@@ -60,9 +62,10 @@ fn write_stack(receipt: Receipt, edit rng: Rng) -> List<Sack> {
   sacks
 }
 
-fn write_books(breadth: Size, edit rng: Rng) -> Books {
+fn write_books(breadth: Size, year: Year, edit rng: Rng) -> Books {
   require breadth > 0
   claim is_stacked(result.sacks, breadth * 6) and result.is_well_listed()
+  claim result.year == year
 
   sheds = Shed.all[..breadth]
   suppliers = Supplier.all[..breadth]
@@ -96,7 +99,7 @@ fn write_books(breadth: Size, edit rng: Rng) -> Books {
     + suppliers.map(supplier => Source.supplier(supplier))
     + Season.all.map(season => Source.season(season))
     + carts.map(cart => Source.cart(cart))
-  Books { year: :usual, suspects, sacks }
+  Books { year, suspects, sacks }
 }
 
 // The thief has a habit. If each theft were drawn afresh they'd average out, and any shortage would
@@ -139,14 +142,14 @@ fn rob(take books: Books, edit rng: Rng) -> Depot {
 }
 
 pub fn deal(rank: Rank, number: CaseNumber) -> Audit {
-  claim result.allowance == rank.allowance
+  claim result.allowance == rank.allowance and result.books().year == rank.year
   claim result.weighings.is_empty() and result.accused is none
   claim is_stacked(result.books().sacks, rank.breadth * 6)
   claim result.are_thefts_within(20)  // 0.2 kg
 
   var rng = random.stream(number, Int(rank))
   loop {
-    books = write_books(rank.breadth, edit rng)
+    books = write_books(rank.breadth, rank.year, edit rng)
     method = planner.find_method(books, rank.allowance, edit rng) else continue
 
     // The culprit is drawn after the books are settled, so that they can't hint at it.

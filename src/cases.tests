@@ -19,6 +19,7 @@ test "a case's number means the same case in every version" {
     (Rank.apprentice, 12, 142, 7059_00, "Birch", 2496_98),
     (Rank.auditor, 1, 230, 11_424_00, "Summer", 1372_05),
     (Rank.inspector, 12, 310, 15_525_00, "Black", 3225_49),
+    (Rank.assessor, 7, 142, 7081_00, "River", 1075_61),
   )
 
   audit = deal(rank, number)
@@ -28,8 +29,12 @@ test "a case's number means the same case in every version" {
 }
 
 test "each rank has the suspects and the weighings that README.md gives" {
-  (rank, suspects, weighings) =
-    each((Rank.apprentice, 13, 4), (Rank.auditor, 19, 4), (Rank.inspector, 25, 3))
+  (rank, suspects, weighings) = each(
+    (Rank.apprentice, 13, 4),
+    (Rank.auditor, 19, 4),
+    (Rank.inspector, 25, 3),
+    (Rank.assessor, 16, 4),
+  )
   audit = deal(rank, 1)
   expect audit.books().suspects.size == suspects and audit.weighings_left() == weighings
 }
@@ -52,7 +57,7 @@ test "a case is won by making its method's weighings, and naming who is left" {
 
 test "every suspect has sacks, and every receipt names only suspects" (seed: Int) {
   var rng = random.new(seed)
-  books = write_books(each(Rank.all).breadth, edit rng)
+  books = write_books(each(Rank.all).breadth, :usual, edit rng)
   expect books.suspects.all(suspect => books.count(Filter {}, suspect) > 0)
   for sack in books.sacks {
     expect books.suspects.count(suspect => sack.receipt.names(suspect)) == 4
@@ -67,7 +72,7 @@ test "any suspect may turn out to be guilty" {
 
 test "a stack's sacks share one receipt, and are numbered from 1" (seed: Int) {
   var rng = random.new(seed)
-  books = write_books(each(Rank.all).breadth, edit rng)
+  books = write_books(each(Rank.all).breadth, :usual, edit rng)
   for stack in books.stacks(Filter {}) {
     sacks = books.group(Filter { scope: :stack(stack.receipt.stack) })
     expect sacks.all(sack => sack.receipt == stack.receipt)
@@ -77,7 +82,7 @@ test "a stack's sacks share one receipt, and are numbered from 1" (seed: Int) {
 
 test "every suspect is about as likely as another to be the source" {
   var rng = random.new(1), times_guilty = Map<Source, Int>()
-  books = write_books(each(Rank.all).breadth, edit rng)
+  books = write_books(each(Rank.all).breadth, :usual, edit rng)
   for _ in 0..200 * books.suspects.size { times_guilty.increment(rob(books, edit rng).culprit) }
 
   // That's within four standard deviations of 200.
@@ -105,7 +110,7 @@ fn places_in_range(books: Books, dryings: [Weight], season: Season) -> List<F64>
 test "in a damp year a season's sacks differ but lean one way, anywhere from low to high" {
   var rng = random.new(1), lowest = 100.0, highest = 0.0
   season = each(Season.spring, Season.summer, Season.autumn)
-  books = Books { ..write_books(4, edit rng), year: :damp }
+  books = write_books(4, :damp, edit rng)
   for _ in 0..500 {
     [low, .., high] = places_in_range(books, draw_dryings(books, edit rng), season) else {
       panic("a season has six stacks")
@@ -120,7 +125,7 @@ test "in a damp year a season's sacks differ but lean one way, anywhere from low
 
 test "a season's lean has nothing to do with who is guilty" {
   var rng = random.new(1), high_leans = Map<Source, Int>()
-  books = Books { ..write_books(4, edit rng), year: :damp }
+  books = write_books(4, :damp, edit rng)
   spring = Filter { ticked: [:season(:spring)] }
   Range { least, most } = books.drying(spring)
   for _ in 0..400 * books.suspects.size {

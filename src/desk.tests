@@ -1,9 +1,11 @@
 // These press keys at random, and check the rules that have to hold whatever the player does.
 import extra/term_ui as ui
 import extra/tui { Frame, Run }
+import ./books { Weight }
 import ./depot { Theft }
 import ./evidence { check_method, check_playable }
-import ./samples { robbed_depot }
+import ./notebook
+import ./samples { dried_depot, mixed_books, ticking }
 import ./view
 
 // Every key that the desk listens for.
@@ -36,15 +38,18 @@ table Press  | bytes: Str {
 
 type Presses = List<Press> where it.size <= 60
 
+type Percent = Int where 0 <= it <= 100
+
 fn press(edit session: ui.Session, edit desk: Desk, keys: Str) -> Frame {
   session.send_keys(keys, uses_alt: false)
   session.render((edit provider) => with ui.View = edit provider { _ = view.show(edit desk) })
 }
 
-// The same books and allowance, with another culprit. `taken` says what each sack would lack.
-fn Desk.robbed_by(self, culprit: Source, taken: [Theft]) -> Desk {
+// The same books and allowance, with another culprit. `taken` says what each sack would lack, and
+// `dried` how much each has dried beyond the least that it could.
+fn Desk.robbed_by(self, culprit: Source, taken: [Theft], dried: [Weight]) -> Desk {
   method = copy @audit.method()
-  robbed = robbed_depot(@books(), culprit, taken)
+  robbed = dried_depot(@books(), culprit, taken, dried)
   if not check_method(robbed.books, method) { panic("a method depends only on the books") }
   if not check_playable(robbed.books, method) { panic("a method depends only on the books") }
   if method.size > @audit.allowance { panic("a method fits its allowance") }
@@ -52,6 +57,11 @@ fn Desk.robbed_by(self, culprit: Source, taken: [Theft]) -> Desk {
 }
 
 fn Desk.even_thefts(self, theft: Theft) -> List<Theft> { List.filled(@books().sacks.size, theft) }
+
+// Each sack has dried this far along its range.
+fn Desk.even_drying(self, percent: Percent) -> List<Weight> {
+  @books().sacks.map(sack => sack.leeway(@books().year) * percent / 100)
+}
 
 test "only w spends a weighing, and only y closes the case" (presses: Presses, is_closed: Bool) {
   set_time_limit(120s)
@@ -80,16 +90,21 @@ fn Desk.after_weighing(take self) -> List<Weighing> {
   @audit.weighings
 }
 
-test "until the scales differ, the screen is the same whoever is guilty" (
+test "until the scales differ, the screen is the same whoever is guilty and however the grain dried" (
   rank: Rank,
   culprit: u8,
   theft: Theft,
+  dried: Percent,
   presses: Presses,
 ) {
   set_time_limit(120s)
   var desk = Desk.new(rank, 1), session = ui.Session.new((80, 24))
   suspects = desk.books().suspects
-  var other = desk.robbed_by(suspects[culprit % suspects.size], desk.even_thefts(theft))
+  var other = desk.robbed_by(
+    suspects[culprit % suspects.size],
+    desk.even_thefts(theft),
+    desk.even_drying(dried),
+  )
   var other_session = ui.Session.new((80, 24))
   for key in presses {
     if key is :weigh and desk.after_weighing() != other.after_weighing() { continue }
@@ -99,21 +114,24 @@ test "until the scales differ, the screen is the same whoever is guilty" (
   }
 }
 
-// Thefts by which this suspect would give the same readings. The groups mustn't share any sacks.
-fn Desk.matching_thefts(self, suspect: Source) -> List<Theft> {
-  var thefts = @even_thefts(1_00)
+// Thefts and drying by which this suspect would give the same readings. The groups mustn't share
+// any sacks.
+fn Desk.matching_losses(self, suspect: Source) -> (List<Theft>, List<Weight>) {
+  var thefts = @even_thefts(1_00), dried = @even_drying(0)
   for weighing in @audit.weighings {
-    var shortage = weighing.shortage(@books()), robbed = @books().count(weighing.filter, suspect)
+    var rest = weighing.shortage(@books()) - 1_00 * @books().count(weighing.filter, suspect)
     for at, sack in @books().sacks {
-      if weighing.filter.selects(sack) and sack.receipt.names(suspect) {
-        thefts[at] = Theft(shortage / robbed)
-        shortage -= thefts[at]
-        robbed -= 1
+      if not weighing.filter.selects(sack) { continue }
+      dried[at] = min(rest, sack.leeway(@books().year))
+      rest -= dried[at]
+      if sack.receipt.names(suspect) {
+        thefts[at] = Theft(1_00 + min(rest, 1_00))
+        rest -= thefts[at] - 1_00
       }
     }
   }
 
-  thefts
+  (thefts, dried)
 }
 
 // Visits each page and box that an open case has, and tries a refused weighing and the solution.
@@ -142,7 +160,8 @@ test "the screen is the same for every suspect that the weighings leave" {
   expect not weighed.audit.weighings.is_empty() and left.size > 1
   screens = dealt.screens(keys)
   for suspect in left {
-    expect dealt.robbed_by(suspect, weighed.matching_thefts(suspect)).screens(keys) == screens
+    (thefts, dried) = weighed.matching_losses(suspect)
+    expect dealt.robbed_by(suspect, thefts, dried).screens(keys) == screens
   }
 }
 
@@ -158,7 +177,8 @@ test "the model solution can be ticked and weighed, and it wins whoever is guilt
   closed.accuse(:cart(:red))
   steps = (closed.verdict() else panic("it's closed")).solution
   for culprit in dealt.books().suspects {
-    var desk = dealt.robbed_by(culprit, dealt.even_thefts(1_50)), session = ui.Session.new((80, 24))
+    var desk = dealt.robbed_by(culprit, dealt.even_thefts(1_50), dealt.even_drying(50))
+    var session = ui.Session.new((80, 24))
     for step in steps {
       for name in step.filter.ticked {
         desk.move_to(name)
@@ -172,4 +192,49 @@ test "the model solution can be ticked and weighed, and it wins whoever is guilt
     desk.move_to(culprit)
     expect press(edit session, edit desk, "ay").text().contains("Proved beyond doubt")
   }
+}
+
+test "an Assessor's method leaves just the source, at the extremes of theft and drying" {
+  set_time_limit(120s)
+  dealt = Desk.new(:assessor, each(1..=5))
+  for culprit in dealt.books().suspects {
+    for (theft, dried) in [(1_00, 0), (1_00, 100), (2_00, 0), (2_00, 100)] {
+      var audit = dealt.robbed_by(culprit, dealt.even_thefts(theft), dealt.even_drying(dried)).audit
+      for filter in dealt.audit.method() { audit.weigh(filter) }
+      expect audit.suspects_left() == [culprit]
+    }
+  }
+}
+
+// An Assessor's desk with the sample's 20 sacks. They've dried by 28.50 kg, and Abbot has taken
+// 1.50 kg from each of his 8.
+fn mixed_desk() -> Desk {
+  dried = List.filled_by(20, at => if at < 4 { 1_25 } else if at < 10 { 25 } else { 0 })
+  robbed = dried_depot(mixed_books(), :supplier(:abbot), [1_50; 20], dried)
+  method = [
+    ticking([:season(:winter)]),
+    ticking([:season(:autumn), :supplier(:abbot)]),
+    ticking([:season(:autumn), :supplier(:birch)]),
+  ]
+  if not check_method(robbed.books, method) { panic("the sample's method is complete") }
+  if not check_playable(robbed.books, method) { panic("the sample's method is playable") }
+  Desk { rank: :assessor, number: 1, audit: Audit.new(robbed, method, 4) }
+}
+
+test "the clerk says when drying could explain a loss, and calls names innocent only if no theft fits" {
+  (weight, short, sacks) = each(
+    (959_50, "7.50 to 18.50 kg short", "4 to 18 sacks"),
+    (970_00, "0.00 to 8.00 kg short", "0 to 8 sacks"),
+    (967_00, "0.00 to 11.00 kg short", "0 to 11 sacks"),
+    (966_99, "0.01 to 11.01 kg short", "1 to 11 sacks"),
+    (950_00, "17.00 to 28.00 kg short", "9 to 20 sacks"),
+    (977_00, "0.00 to 1.00 kg short", "0 to 1 sack"),
+    (977_01, "lost 22.99 kg", "No theft fits"),
+    (978_00, "lost 22.00 kg", "No theft fits"),
+  )
+
+  reading = notebook.reading(mixed_desk(), Weighing { filter: Filter {}, weight })
+  expect reading.contains(short) and reading.contains(sacks)
+  expect reading.contains("drying could explain it all") == (weight >= 967_00)
+  expect reading.contains("Every name that has a sack here is innocent") == (weight > 977_00)
 }

@@ -44,6 +44,14 @@ test "the options go straight to a case" {
   expect main() == 0 and Stdout.out.contains("Inspector, case 12")
 }
 
+test "--rank assessor starts a case in a damp year" {
+  run_as_written()
+  Env.arguments = ["--rank", "assessor", "--case", "7"]
+  Stdin.after(1s, "d")
+  Stdin.after(2s, "dqyq")
+  expect main() == 0 and Stdout.out.contains("Assessor, case 7") and Stdout.out.contains("damp")
+}
+
 test "a case or a rank that doesn't exist is refused" {
   run_as_written()
   Env.arguments = [each("--case", "--rank"), each("0", "-3", "x", "99999999999999999999")]

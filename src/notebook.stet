@@ -1,6 +1,7 @@
 // The record of the weighings, and what the clerk makes of each.
 import extra/term_ui as ui
 import extra/tui { Style }
+import ./books { Year }
 import ./desk { Desk }
 import ./evidence { Figures, Weighing }
 import ./styles { bad, faint, good, plain, strong }
@@ -28,16 +29,22 @@ fn figure(text: Str, width: Size, style: Style = plain) {
   ui.label(text, style: style, align: :right, width: :fixed(width))
 }
 
+// A damp year's ranges are wide, so they take the room of the percentage lost.
+fn range_width(year: Year) -> Size {
+  if year is :damp { 15 } else { 8 }
+}
+
 fn headings(desk: Desk) {
+  year = desk.books().year
   ui.row(style: faint, () => {
     ui.label("  Group", width: :fill)
     figure("Books", 7)
     figure("Scales", 10)
     figure("Lost", 9)
-    figure("", 6)
+    if year is :usual { figure("", 6) }
     if desk.is_drying_worked_out() {
-      figure("Drying", 8)
-      figure("Short", 8)
+      figure("Drying", range_width(year))
+      figure("Short", range_width(year))
     }
   })
 }
@@ -51,10 +58,15 @@ fn entry(desk: Desk, number: Int, weighing: Weighing, is_selected: Bool) {
     figure(kilos(booked), 7)
     figure(exact_kilos(scales), 10)
     figure(exact_kilos(lost), 9)
-    figure(wording.percent(lost, booked), 6)
+    if books.year is :usual { figure(wording.percent(lost, booked), 6) }
     if desk.is_drying_worked_out() {
-      figure(kilo_range(drying), 8)
-      if short.most == 0 { figure("none", 8, good) } else { figure(kilo_range(short), 8, bad) }
+      width = range_width(books.year)
+      figure(kilo_range(drying, "–"), width)
+      if short.most == 0 {
+        figure("none", width, good)
+      } else {
+        figure(kilo_range(short, "–"), width, if short.least == 0 { plain } else { bad })
+      }
     }
   })
 }
@@ -62,12 +74,21 @@ fn entry(desk: Desk, number: Int, weighing: Weighing, is_selected: Bool) {
 pub fn reading(desk: Desk, weighing: Weighing) -> Text {
   figures = weighing.figures(desk.books())
   lost = exact_kilos(figures.lost)
+  short = kilo_range(figures.short)
   robbed = weighing.robbed(desk.books())
   if not desk.is_drying_worked_out() {
     "These sacks have lost {lost} kg. Take off their drying. Whatever remains was stolen, at {theft_range()} from each of the source's sacks."
   } else if robbed.most == 0 {
-    "These sacks have lost {lost} kg, and all of that is drying. Every name that has a sack here is innocent."
+    drying = if desk.books().year is :damp {
+      "drying could explain it all. No theft fits"
+    } else {
+      "all of that is drying"
+    }
+
+    "These sacks have lost {lost} kg, and {drying}. Every name that has a sack here is innocent."
+  } else if robbed.least == 0 {
+    "These sacks are {short} kg short, so drying could explain it all. It could also hide a theft: the source is a name that has {sack_range(robbed)} here."
   } else {
-    "These sacks are {kilo_range(figures.short)} kg short after drying. At {theft_range()} a sack, the source is a name that has {sack_range(robbed)} here."
+    "These sacks are {short} kg short after drying. At {theft_range()} a sack, the source is a name that has {sack_range(robbed)} here."
   }
 }

@@ -49,10 +49,15 @@ pub fn small_method() -> List<Filter> {
   ]
 }
 
-// Each sack has dried as little as the table allows.
-pub fn robbed_depot(take books: Books, culprit: Source, thefts: [Theft]) -> Depot {
-  dryings = books.sacks.map(sack => sack.drying(books.year).least)
+// `dried` says how much each sack has dried beyond the least that the table allows.
+pub fn dried_depot(take books: Books, culprit: Source, thefts: [Theft], dried: [Weight]) -> Depot {
+  dryings =
+    List.filled_by(books.sacks.size, at => books.sacks[at].drying(books.year).least + dried[at])
   Depot.new(books, culprit, thefts, dryings)
+}
+
+pub fn robbed_depot(take books: Books, culprit: Source, thefts: [Theft]) -> Depot {
+  dried_depot(books, culprit, thefts, List.filled(thefts.size, 0))
 }
 
 // Sacks that are booked at 50 kg each.
@@ -61,7 +66,7 @@ pub fn stack_of(receipt: Receipt, count: Size) -> List<Sack> {
 }
 
 // A damp year's 4 sacks from Spring, 6 from Autumn and 10 from Winter, in stacks of one. Abbot
-// supplied the first `abbots` of them, and Birch the rest.
+// supplied the first `abbots` of them, and Birch the rest. The Red cart brought the last one.
 pub fn mixed_books(abbots: Size = 8) -> Books {
   sacks = List.filled_by(20, at => {
     receipt = Receipt {
@@ -69,11 +74,19 @@ pub fn mixed_books(abbots: Size = 8) -> Books {
       shed: :north,
       supplier: if at < abbots { :abbot } else { :birch },
       season: if at < 4 { :spring } else if at < 10 { :autumn } else { :winter },
-      cart: :red,
+      cart: if at < 19 { :blue } else { :red },
     }
 
     Sack { receipt, number: 1, kilos: 50 }
   })
 
-  Books { year: :damp, suspects: [:supplier(:abbot), :supplier(:birch)], sacks }
+  suspects: List<Source> = [
+    :shed(:north),
+    :supplier(:abbot),
+    :supplier(:birch),
+    :season(:autumn),
+    :season(:winter),
+    :cart(:red),
+  ]
+  Books { year: :damp, suspects, sacks }
 }

@@ -120,7 +120,7 @@ test "the clerk strikes out the names that a weighing clears" {
 }
 
 test "at the higher ranks, only the player strikes out names" {
-  var desk = Desk.new(each(:auditor, :inspector), 1)
+  var desk = Desk.new(each(:auditor, :inspector, :assessor), 1)
   expect not play(edit desk, " w").text().contains("×")
   expect play(edit desk, "x").text().contains("×North")
   expect not play(edit desk, "x").text().contains("×")
@@ -268,7 +268,7 @@ test "a weighing's number selects a stack or a sack again" {
 }
 
 test "without a clerk to strike out names, nobody points out the last suspect" {
-  var desk = Desk.new(each(:auditor, :inspector), 1)
+  var desk = Desk.new(each(:auditor, :inspector, :assessor), 1)
   for filter in copy desk.audit.method() {
     desk.recall(evidence.Weighing { filter, weight: 0 })  // This only selects the group.
     desk.weigh()
@@ -286,10 +286,36 @@ test "once the case is closed, an Inspector has the clerk too" {
 
 test "the verdict counts the source's sacks, whoever was accused" {
   expect screen_after("j ").contains("28 sacks, booked")
-  expect screen_after(each("ay", "jay"))
-    .replace("│", " ")
-    .words()
-    .list()
-    .join(" ")
-    .contains("In all, 28 sacks were short.")
+  expect words_of(screen_after(each("ay", "jay"))).contains("In all, 28 sacks were short.")
+}
+
+// The screen's words in one line, without the frames.
+fn words_of(screen: Str) -> Text { screen.replace("│", " ").words().list().join(" ") }
+
+test "an Assessor's model solution can be played again, with the same weights" {
+  var first = Desk.new(:assessor, 7), second = copy first
+  expect first.books().stacks(first.filter).size == 24 and first.books().suspects.size == 16
+  expect play(edit first, "").text().contains("4 weighings left")
+  expect play(edit first, "ay\rs").text().contains("A model solution")
+  for step in first.weighings() {
+    second.recall(step)
+    _ = play(edit second, "w")
+  }
+
+  expect second.weighings() == first.weighings()
+  second.accuse((first.audit.verdict() else panic("it's closed")).culprit)
+  expect play(edit second, "").text().contains("★★")
+}
+
+test "an Assessor's notebook and drying table give ranges" {
+  var desk = Desk.new(:assessor, 7)
+  expect words_of(play(edit desk, "w").text())
+    .contains("1▸The whole depot 7,081 6,685.99 395.01 221.60–350.64 44.37–173.41")
+  drying_table = words_of(play(edit desk, "d").text())
+  expect drying_table.contains("Spring 10 months 4 to 8% 1,781 71.24 to 142.48")
+  expect drying_table.contains("Summer 7 months 4 to 6% 1,824 72.96 to 109.44")
+  expect drying_table.contains("Autumn 4 months 3 to 4% 2,132 63.96 to 85.28")
+  expect drying_table.contains("Winter 1 month 1% 1,344 13.44")
+  expect drying_table.contains("In all 7,081 221.60 to 350.64")
+  expect not drying_table.contains("exactly this share")
 }

@@ -61,11 +61,24 @@ fn words_after(screen: Str, start: Str) -> List<Str> {
   (screen.cut_text(start).1 else panic("the screen doesn't show {start}")).words().list()
 }
 
-fn read_drying(drying_table: Str) -> Int {
-  ["10 months", "7 months", "4 months", "1 month"].sum(age => {
-    words = words_after(drying_table, age)
-    figure(words[0]) * figure(words[1])
+// The least and the most drying, from each season's rates and booked weight.
+fn read_drying(drying_table: Str) -> (Int, Int) {
+  seasons = ["10 months", "7 months", "4 months", "1 month"].map(age => {
+    match words_after(drying_table, age) {
+      [least, "to", most, kilos, ..] =>
+        (figure(least) * figure(kilos), figure(most) * figure(kilos))
+      words => (figure(words[0]) * figure(words[1]), figure(words[0]) * figure(words[1]))
+    }
   })
+
+  (seasons.sum(season => season.0), seasons.sum(season => season.1))
+}
+
+// The ends of a range in the notebook, which may be one figure, or "none".
+fn read_range(text: Str) -> (Int, Int) {
+  if text == "none" { return (0, 0) }
+  (least, most) = text.cut_text("–")
+  (figure(least), figure(most else least))
 }
 
 // The keys that take the cursor to a name, by way of the top row.
@@ -88,19 +101,20 @@ fn solve_from_screen(rank: Rank, number: cases.CaseNumber) {
     drying_table = player.press("d")
     _ = player.press("d")
 
-    drying = read_drying(drying_table)
-    short = figure(words_after(drying_table, "sacks had lost")[0]) - drying
+    (least, most) = read_drying(drying_table)
+    lost = figure(words_after(drying_table, "sacks had lost")[0])
     for entry in read_entries(weighed) {
-      if not (1_00 * entry.sacks <= short <= 2_00 * entry.sacks) {
+      if not (least + 1_00 * entry.sacks <= lost <= most + 2_00 * entry.sacks) {
         left.retain(name => name != entry.title)
       }
     }
 
     // The clerk, if there is one, has to agree with the pencil.
     if rank.is_drying_worked_out {
-      line = (words_after(weighed, "▸").split_where(word => word.ends_with("%")))[1]
-      expect figure(line[0]) == drying
-      expect if short == 0 { line[1] == "none" } else { figure(line[1]) == short }
+      line = words_after(weighed, "▸").split_where(word => word == "│")[0].last_items(2)
+      expect read_range(line[0]) == (least, most)
+      expect read_range(line[1]) == (max(lost - most, 0), lost - least)
+      expect (line[1] == "none") == (lost == least)
     }
 
     // The clerk compares weighings too, and so may be ahead of the pencil.

@@ -14,9 +14,9 @@ pub fn exact_kilos(weight: Weight) -> Text {
 pub fn kilos(weight: Weight) -> Text { exact_kilos(weight).trim_suffix(".00") }
 
 // A range whose ends are equal is just one figure.
-pub fn kilo_range(range: Range) -> Text {
+pub fn kilo_range(range: Range, to: Str = " to ") -> Text {
   least = exact_kilos(range.least)
-  if range.least == range.most { least } else { "{least} to {exact_kilos(range.most)}" }
+  if range.least == range.most { least } else { "{least}{to}{exact_kilos(range.most)}" }
 }
 
 pub fn group_name(books: Books, filter: Filter) -> Text {
@@ -47,6 +47,11 @@ pub fn percent(part: Weight, whole: Weight) -> Text {
 }
 
 pub fn theft_range() -> Text { "{kilos(least_theft)} to {kilos(most_theft)} kg" }
+
+pub fn percent_range(range: Range) -> Text {
+  Range { least, most } = range
+  if least == most { "{most}%" } else { "{least} to {most}%" }
+}
 
 pub fn sack_range(range: Range) -> Text {
   Range { least, most } = range
