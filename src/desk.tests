@@ -5,7 +5,7 @@ import ./books { Weight }
 import ./depot { Theft }
 import ./evidence { check_method, check_playable }
 import ./notebook
-import ./samples { dried_depot, mixed_books, ticking }
+import ./samples { dried_depot, mixed_books, ticking, words_of }
 import ./view
 
 // Every key that the desk listens for.
@@ -237,4 +237,20 @@ test "the clerk says when drying could explain a loss, and calls names innocent 
   expect reading.contains(short) and reading.contains(sacks)
   expect reading.contains("drying could explain it all") == (weight >= 967_00)
   expect reading.contains("Every name that has a sack here is innocent") == (weight > 977_00)
+}
+
+test "an Assessor sees for free what a selection's drying could hide, in all and by season" {
+  var desk = mixed_desk(), session = ui.Session.new((80, 24))
+  screen = press(edit session, edit desk, "").text()
+  expect screen.contains("22.00 to 33.00 kg, which could hide 11 robbed sacks")
+  drying_table = words_of(press(edit session, edit desk, "d").text())
+  expect drying_table.contains("Spring 10 months 4 to 8% 200 8.00 to 16.00 4 of 4")
+  expect drying_table.contains("Autumn 4 months 3 to 4% 300 9.00 to 12.00 3 of 6")
+  expect drying_table.contains("Winter 1 month 1% 500 5.00 0 of 10")
+  expect drying_table.contains("In all 1,000 22.00 to 33.00 11 of 20")
+  winter = press(edit session, edit desk, "dllj ").text()
+  expect winter.contains(" 5.00 kg, which could hide no robbed sacks")
+  spring = press(edit session, edit desk, "c\t\r").text()
+  expect spring.contains("2.00 to 4.00 kg, which could hide 1 robbed sack\n")
+  expect desk.audit.weighings_left() == 4
 }

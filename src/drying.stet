@@ -1,38 +1,36 @@
 // The drying table, set beside the selected sacks.
 import extra/term_ui as ui
 import extra/tui { Style }
-import ./books { Year, drying_percent, total_drying }
+import ./books { Sack, Year, drying_percent, total_drying }
 import ./desk { Desk }
+import ./evidence { could_hide }
 import ./sources { Season }
 import ./styles { faint, strong }
 import ./wording { exact_kilos, kilo_range, kilos, percent_range }
 
 table introduction(year: Year) -> Str {
   :usual => "Grain loses exactly this share of its booked weight as it dries."
-  :damp  => "In this damp year, each sack has lost a share of its booked weight that's somewhere in its season's range, ends included."
+  :damp  => "In this damp year, each sack has lost a share of its booked weight that's somewhere in its season's range. Each kg between a group's least and most drying could hide one of its robbed sacks, of any season. Young grain has the smallest gap, so it shows a theft."
 }
 
 pub fn show(desk: Desk) {
   year = desk.books().year
   ui.text(introduction(year))
   ui.label("")
-  line(desk, "Season", "Stored", "Loses", "Selected kg", "Drying kg", faint)
+  line(desk, ["Season", "Stored", "Loses", "Selected kg", "Drying kg", "Could hide"], faint)
   group = desk.books().group(desk.filter)
   for season in Season.all {
-    sacks = group.filter(sack => sack.receipt.season == season)
-    line(
+    sacks_line(
       desk,
       season.title,
       season.months_stored.with_noun("month", "months"),
       percent_range(drying_percent(year, season)),
-      kilos(sacks.sum(sack => sack.booked())),
-      kilo_range(total_drying(sacks, year)),
+      group.filter(sack => sack.receipt.season == season),
       Style { color: styles.season_color(season) },
     )
   }
 
-  booked = desk.books().booked(desk.filter)
-  line(desk, "In all", "", "", kilos(booked), kilo_range(desk.books().drying(desk.filter)), strong)
+  sacks_line(desk, "In all", "", "", group, strong)
 
   // The table may cover the notebook, so it repeats the figure that the drying is to be taken from.
   if desk.find_selection() is some(at) {
@@ -41,12 +39,25 @@ pub fn show(desk: Desk) {
   }
 }
 
-fn line(desk: Desk, season: Str, age: Str, rate: Str, booked: Str, drying: Str, style: Style) {
-  worked_out = if desk.is_drying_worked_out() { drying } else { "" }
-  widths = if desk.books().year is :damp { [9, 9, 13, 18] } else { [10, 8, 16, 13] }
-  table_part = "{season.pad_end(8)}{age.pad_start(widths[0])}{rate.pad_start(widths[1])}"
-  ui.label(
-    "{table_part}{booked.pad_start(widths[2])}{worked_out.pad_start(widths[3])}",
-    style: style,
-  )
+fn sacks_line(desk: Desk, title: Str, age: Str, rate: Str, sacks: [Sack], style: Style) {
+  year = desk.books().year
+  booked = kilos(sacks.sum(sack => sack.booked()))
+  drying = kilo_range(total_drying(sacks, year))
+  hidden = "{could_hide(sacks, year)} of {sacks.size}"
+  line(desk, [title, age, rate, booked, drying, hidden], style)
+}
+
+// The widths of the columns that are shown.
+fn widths(desk: Desk) -> List<Size> {
+  if desk.books().year is :damp { return [6, 11, 9, 12, 18, 12] }
+  if desk.is_drying_worked_out() { [8, 10, 8, 16, 13] } else { [8, 10, 8, 16] }
+}
+
+fn line(desk: Desk, cells: [Str], style: Style) {
+  var text = ""
+  for at, width in widths(desk) {
+    text.add(if at == 0 { cells[at].pad_end(width) } else { cells[at].pad_start(width) })
+  }
+
+  ui.label(text, style: style)
 }

@@ -1,10 +1,22 @@
 // What follows from the books and the weighings, for someone who doesn't know the culprit.
-import ./books { Books, Filter, Range, Weight, are_distinct }
+import ./books { Books, Filter, Range, Sack, Weight, Year, are_distinct }
 import ./comparisons { explains_together, fit_together }
 import ./depot { Depot, is_explained, least_theft, most_theft }
 import ./sources { Source }
 
 pub data Weighing { filter: Filter, weight: Weight }
+
+// How many robbed sacks the drying of these ones could hide.
+pub fn could_hide(sacks: [Sack], year: Year) -> Int {
+  // That many of the least thefts fit between the least and the most drying, and no more do.
+  claim every count in 0..=sacks.size {
+    (count <= result) == (1_00 * count <= sacks.sum(sack => sack.leeway(year)))
+  }
+
+  claim 0 <= result <= sacks.size
+
+  min(sacks.sum(sack => sack.leeway(year)) / least_theft, sacks.size)
+}
 
 // The part of the group's loss that the least drying doesn't account for.
 pub fn Weighing.shortage(self, books: Books) -> Weight {

@@ -1,5 +1,5 @@
 import random
-import ./books { Receipt, Sack }
+import ./books { Receipt }
 import ./depot { Theft }
 import ./samples { mixed_books, robbed_depot, small_books, small_method, stack_of, ticking }
 import ./sources { Cart, Season, Shed }
@@ -77,6 +77,19 @@ test "in a damp year, a shortage is a range, and a name is cleared by a count th
     left = suspects_left(mixed_books(abbots), [weighing])
     expect left.has(:supplier(:abbot)) == (fewest <= abbots <= most)
   }
+}
+
+test "drying could hide a robbed sack for each whole kilogram of leeway, if the group has so many" {
+  (filter, hidden) = each(
+    (Filter {}, 11),
+    (ticking([:season(:winter)]), 0),
+    (ticking([:season(:spring)]), 4),
+    (Filter { scope: :stack(5) }, 0),  // One of Autumn's sacks leaves half a kilogram.
+    (ticking([:shed(:mill)]), 0),
+  )
+
+  expect could_hide(mixed_books().group(filter), :damp) == hidden
+  expect could_hide(mixed_books().group(filter), :usual) == 0
 }
 
 test "a sack that's in two weighings dried the same in both" {

@@ -90,3 +90,6 @@ pub fn mixed_books(abbots: Size = 8) -> Books {
   ]
   Books { year: :damp, suspects, sacks }
 }
+
+// A screen's words in one line, without the frames.
+pub fn words_of(screen: Str) -> Text { screen.replace("│", " ").words().list().join(" ") }

@@ -4,6 +4,7 @@ import extra/tui { Run }
 import ./browser
 import ./desk { Desk }
 import ./dialogs
+import ./evidence { could_hide }
 import ./notebook
 import ./sources { Source }
 import ./styles { accent, bad, faint, good, strong }
@@ -37,6 +38,7 @@ pub fn show(edit desk: Desk) -> Request {
   yard.show(desk)
   browser.show(edit desk)
   selection(desk)
+  if desk.books().year is :damp { ui.row(padding: (1, 0), () => selection_drying(desk)) }
   notebook.show(edit desk)
   ui.column(height: :fixed(2), padding: (1, 0), () => advice(desk))
   var request = shortcuts(edit desk)
@@ -89,6 +91,22 @@ fn selection(desk: Desk) {
     ui.styled_text([Run { text: "Selected: ", style: faint }, name], wraps: false, width: :fill)
     ui.label(wording.group_size(desk.books(), desk.filter))
   })
+}
+
+fn selection_drying(desk: Desk) {
+  books = desk.books()
+  drying = wording.kilo_range(books.drying(desk.filter))
+  hidden = could_hide(books.group(desk.filter), books.year)
+  sacks: Text = if hidden == 0 {
+    "no robbed sacks"
+  } else {
+    hidden.with_noun("robbed sack", "robbed sacks")
+  }
+
+  ui.styled_text([
+    Run { text: "Drying:   ", style: faint },
+    Run { text: "{drying} kg, which could hide {sacks}" },
+  ])
 }
 
 fn advice(desk: Desk) {

@@ -2,6 +2,7 @@
 import extra/tui { Frame }
 import ./cases
 import ./evidence
+import ./samples { words_of }
 
 const down = "\x1b[B"
 const left = "\x1b[D"
@@ -288,9 +289,6 @@ test "the verdict counts the source's sacks, whoever was accused" {
   expect screen_after("j ").contains("28 sacks, booked")
   expect words_of(screen_after(each("ay", "jay"))).contains("In all, 28 sacks were short.")
 }
-
-// The screen's words in one line, without the frames.
-fn words_of(screen: Str) -> Text { screen.replace("│", " ").words().list().join(" ") }
 
 test "an Assessor's model solution can be played again, with the same weights" {
   var first = Desk.new(:assessor, 7), second = copy first
