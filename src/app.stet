@@ -57,7 +57,7 @@ table clerk(rank: Rank) -> Str {
   :apprentice => "A clerk does the sums and clears names."
   :auditor    => "A clerk does the sums."
   :inspector  => "No clerk. Bring a pencil."
-  :assessor   => "A clerk does the sums, but it's a damp year."
+  :assessor   => "A clerk does the sums. It's a damp year."
 }
 
 fn title_screen(edit app: App) {

@@ -1,4 +1,5 @@
 import extra/tui { Frame }
+import ./samples { words_of }
 
 fn render(edit session: ui.Session, edit game: App) -> Frame {
   session.render((edit provider) => with ui.View = edit provider { show(edit game) })
@@ -32,6 +33,21 @@ test "the rules fit on the screen" {
   screen = screen_after("\r?")
   expect screen.contains("One name in the books") and screen.contains("leave the case")
   expect screen.contains("Compare weighings too") and screen.contains("│ escape close")
+}
+
+test "an Assessor's rules and advice say why to weigh young grain, and other ranks' don't" {
+  expect screen_after("jjj\r").contains("weigh young grain, where it shows.")
+  rules = screen_after("jjj\r?")
+  expect rules.contains("One name in the books") and rules.contains("leave the case")
+  expect rules.contains("│ escape close") and not rules.contains("…")
+  expect rules.contains("wide enough to hide a theft") and not rules.contains("exactly")
+  expect not screen_after("{each("", "j", "jj")}\r{each("", "?", "d")}").contains("oung grain")
+}
+
+test "the title screen shows all four ranks, with the Assessor last" {
+  screen = screen_after("")
+  expect words_of(screen).contains("Bring a pencil. Assessor 4 sheds, 4 weighings.")
+  expect screen.contains("It's a damp year.") and screen.contains("q quit")
 }
 
 test "a terminal that's too small takes no keys, and the case waits" {

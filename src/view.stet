@@ -137,6 +137,8 @@ fn next_step(desk: Desk) -> Text {
     "That was your last weighing. Read the books for as long as you like, and then put the cursor on a name and press a to accuse it."
   } else if desk.is_at_receipts {
     "A weighing takes everything in this list. To weigh only the line at the cursor, press Enter first."
+  } else if desk.audit.weighings.is_empty() and desk.books().year is :damp {
+    "Tick names to select a group. Each number counts a name's selected sacks. Old grain's drying can hide a theft, so weigh young grain, where it shows."
   } else if desk.audit.weighings.is_empty() {
     "Tick some names to select a group of sacks, and weigh it. Each number says how many of the selected sacks came through that name."
   } else if desk.rank.are_names_struck {
