@@ -5,6 +5,7 @@ limits src/main.stet
   may run nothing
   // Few modules can get at the scales or the verdict. view.show's claims say when a screen does.
   only src/audit, src/evidence may use src/depot.Depot.weigh
+  only src/audit may use src/depot.Depot.losses
   only src/desk may use src/cases.deal, src/audit.Audit.weigh, src/audit.Audit.accuse
   only src/view, src/walkthrough may use src/desk.Desk.weigh
   only src/dialogs, src/walkthrough may use src/desk.Desk.accuse

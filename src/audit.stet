@@ -2,7 +2,7 @@
 // The depot is private, so the rest of the program can only learn about it from the scales.
 import ./books { Books, Filter }
 import ./comparisons
-import ./depot { Depot }
+import ./depot { Depot, Losses }
 import ./evidence {
   Weighing, explains_all, follow, is_complete, is_playable, singles_out, suspects_left,
 }
@@ -118,6 +118,13 @@ pub fn Audit.verdict(self) -> Verdict? {
   accused = try @accused
   culprit = @depot.culprit
   Verdict { accused, culprit, is_won: accused == culprit, solution: follow(@method, @depot) }
+}
+
+// How much of a group's loss was drying and how much was theft, once the case is closed.
+pub fn Audit.true_losses(self, filter: Filter) -> Losses? {
+  claim (result is none) == (@accused is none)
+
+  if @accused is none { none } else { @depot.losses(filter) }
 }
 
 pub const most_stars = 3

@@ -130,11 +130,29 @@ test "a season's lean has nothing to do with who is guilty" {
   Range { least, most } = books.drying(spring)
   for _ in 0..400 * books.suspects.size {
     depot = rob(books, edit rng)
-    theft = 1_50 * books.count(spring, depot.culprit)  // on average
-    drying = books.booked(spring) - depot.weigh(spring) - theft
-    if drying > (least + most) / 2 { high_leans.increment(depot.culprit) }
+    if depot.losses(spring).drying > (least + most) / 2 { high_leans.increment(depot.culprit) }
   }
 
   // That's within four standard deviations of 200.
   expect books.suspects.all(suspect => 145 <= (high_leans.get(suspect) else 0) <= 255)
+}
+
+test "over 200 cases, Spring's true drying is always in its range, and often near each end" {
+  set_time_limit(120s)
+  var low = 0, high = 0
+  spring = Filter { ticked: [:season(:spring)] }
+  for number in 1..=200 {
+    var audit = deal(:assessor, number)
+    audit.weigh(spring)
+    expect audit.true_losses(spring) is none
+    audit.accuse(:cart(:red))
+    truth = audit.true_losses(spring) else panic("the case is closed")
+    booked = audit.books().booked(spring)
+    expect truth.drying + truth.theft == booked - audit.weighings[0].weight
+    expect 4 * booked <= 100 * truth.drying <= 8 * booked
+    if 100 * truth.drying < 5 * booked { low += 1 }
+    if 100 * truth.drying > 7 * booked { high += 1 }
+  }
+
+  expect low >= 20 and high >= 20
 }

@@ -109,3 +109,18 @@ pub fn Depot.weigh(self, filter: Filter) -> Weight {
 
   total
 }
+
+// What a group's loss really was.
+pub data Losses { drying: Weight, theft: Weight }
+
+pub fn Depot.losses(self, filter: Filter) -> Losses {
+  var drying = 0, theft = 0
+  for at, sack in @books.sacks {
+    if filter.selects(sack) {
+      drying += @dryings[at]
+      theft += sack.booked() - @dryings[at] - @weights[at]
+    }
+  }
+
+  Losses { drying, theft }
+}

@@ -251,6 +251,30 @@ test "an Assessor sees for free what a selection's drying could hide, in all and
   winter = press(edit session, edit desk, "dllj ").text()
   expect winter.contains(" 5.00 kg, which could hide no robbed sacks")
   spring = press(edit session, edit desk, "c\t\r").text()
-  expect spring.contains("2.00 to 4.00 kg, which could hide 1 robbed sack\n")
+  expect spring.contains("2.00 to 4.00 kg, which could hide 1 robbed sack.")
   expect desk.audit.weighings_left() == 4
+}
+
+test "after the verdict, and not before, an Assessor sees a weighing's true drying and theft" {
+  var desk = mixed_desk(), session = ui.Session.new((80, 24))
+  weighed = press(edit session, edit desk, "w").text()
+  expect words_of(weighed).contains("1,000 959.50 40.50 22.00–33.00 7.50–18.50")
+  expect weighed.contains("4 to 18 sacks here")
+  for keys in ["", "d", "ds", "a"] {
+    screen = press(edit session, edit desk, keys).text()
+    expect not screen.contains("28.50") and not screen.contains("In truth")
+  }
+
+  closed = press(edit session, edit desk, "y\r").text()
+  expect closed.contains("weighing 1 lost 28.50 kg to drying and 12.00 kg to theft.")
+  expect closed.contains("22.00–33.00") and closed.contains("7.50–18.50")
+
+  // The model solution weighs Winter, and then Abbot's 4 sacks from Autumn.
+  expect press(edit session, edit desk, "s")
+    .text()
+    .contains("1 lost 5.00 kg to drying and 0.00 kg to")
+  expect press(edit session, edit desk, "2")
+    .text()
+    .contains("2 lost 7.00 kg to drying and 6.00 kg to")
+  expect press(edit session, edit desk, "c").text().contains("number to see its true drying")
 }

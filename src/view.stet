@@ -8,7 +8,7 @@ import ./evidence { could_hide }
 import ./notebook
 import ./sources { Source }
 import ./styles { accent, bad, faint, good, strong }
-import ./wording
+import ./wording { exact_kilos }
 import ./yard
 
 pub type Request = stay | next_case | leave
@@ -38,7 +38,10 @@ pub fn show(edit desk: Desk) -> Request {
   yard.show(desk)
   browser.show(edit desk)
   selection(desk)
-  if desk.books().year is :damp { ui.row(padding: (1, 0), () => selection_drying(desk)) }
+  if desk.books().year is :damp {
+    ui.row(padding: (1, 0), () => ui.label(selection_drying(desk)))
+  }
+
   notebook.show(edit desk)
   ui.column(height: :fixed(2), padding: (1, 0), () => advice(desk))
   var request = shortcuts(edit desk)
@@ -93,8 +96,13 @@ fn selection(desk: Desk) {
   })
 }
 
-fn selection_drying(desk: Desk) {
+// Once the case is closed, a weighed group's true drying takes the place of its range.
+fn selection_drying(desk: Desk) -> Text {
   books = desk.books()
+  if desk.audit.true_losses(desk.filter) is some(truth) and desk.find_selection() is some(at) {
+    return "In truth, weighing {at + 1} lost {exact_kilos(truth.drying)} kg to drying and {exact_kilos(truth.theft)} kg to theft."
+  }
+
   drying = wording.kilo_range(books.drying(desk.filter))
   hidden = could_hide(books.group(desk.filter), books.year)
   sacks: Text = if hidden == 0 {
@@ -103,10 +111,7 @@ fn selection_drying(desk: Desk) {
     hidden.with_noun("robbed sack", "robbed sacks")
   }
 
-  ui.styled_text([
-    Run { text: "Drying:   ", style: faint },
-    Run { text: "{drying} kg, which could hide {sacks}" },
-  ])
+  "Its drying is {drying} kg, which could hide {sacks}."
 }
 
 fn advice(desk: Desk) {
@@ -131,7 +136,9 @@ fn last_suspect(desk: Desk) -> Source? {
 }
 
 fn next_step(desk: Desk) -> Text {
-  if desk.is_closed() {
+  if desk.is_closed() and desk.books().year is :damp {
+    "The case is closed. Press s to switch between your weighings and a model solution, and a weighing's number to see its true drying and theft."
+  } else if desk.is_closed() {
     "The case is closed. Press s to switch between your weighings and a model solution, and a weighing's number to see its group."
   } else if desk.audit.weighings_left() == 0 {
     "That was your last weighing. Read the books for as long as you like, and then put the cursor on a name and press a to accuse it."
