@@ -2,10 +2,10 @@
 import extra/term_ui as ui
 import extra/tui { Frame, Run }
 import ./books { Weight }
-import ./depot { Theft }
+import ./depot { Depot, Theft }
 import ./evidence { check_method, check_playable }
 import ./notebook
-import ./samples { dried_depot, mixed_books, ticking, words_of }
+import ./samples { dried_depot, robbed_depot, mixed_books, ticking, words_of }
 import ./view
 
 // Every key that the desk listens for.
@@ -210,7 +210,10 @@ test "an Assessor's method leaves just the source, at the extremes of theft and 
 // 1.50 kg from each of his 8.
 fn mixed_desk() -> Desk {
   dried = List.filled_by(20, at => if at < 4 { 1_25 } else if at < 10 { 25 } else { 0 })
-  robbed = dried_depot(mixed_books(), :supplier(:abbot), [1_50; 20], dried)
+  mixed_desk_of(dried_depot(mixed_books(), :supplier(:abbot), [1_50; 20], dried))
+}
+
+fn mixed_desk_of(take robbed: Depot) -> Desk {
   method = [
     ticking([:season(:winter)]),
     ticking([:season(:autumn), :supplier(:abbot)]),
@@ -277,4 +280,23 @@ test "after the verdict, and not before, an Assessor sees a weighing's true dryi
     .text()
     .contains("2 lost 7.00 kg to drying and 6.00 kg to")
   expect press(edit session, edit desk, "c").text().contains("number to see its true drying")
+}
+
+// No dealt depot has wider figures than this one, of 280 sacks.
+test "an Assessor's widest figures fit the smallest screen" {
+  var books = mixed_books(), session = ui.Session.new((80, 24))
+  books.sacks = List.filled(14, books.sacks).join([])
+  for at in 0..280 { books.sacks[at].receipt.stack = at + 1 }
+  var desk = mixed_desk_of(robbed_depot(books, :shed(:north), [2_00; 280]))
+  (keys, expected) = each(
+    ("", "308.00 to 462.00 kg, which could hide 154 robbed sacks."),
+    ("w", "The whole depot 14,000 13,132.00 868.00 308.00–462.00 406.00–560.00"),
+    ("w", "the source is a name that has 203 to 280 sacks here."),
+    ("wd", "In all 14,000 308.00 to 462.00 154 of 280"),
+    ("way\r", "lost 308.00 kg to drying and 560.00 kg to theft."),
+    ("\t\x1b[F\r\rw", "1▸Stack 280, sack 1 50"),
+  )
+
+  screen = press(edit session, edit desk, keys).text()
+  expect words_of(screen).contains(expected) and not screen.contains("…")
 }

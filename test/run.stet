@@ -1,4 +1,5 @@
-// Plays a case of the largest size in the built program, PROGRAM, on a terminal of its own.
+// Plays a case of the largest size and a damp year's in the built program, PROGRAM, on a terminal
+// of its own.
 import exec
 import net
 import settings
@@ -15,6 +16,11 @@ const steps: List<(Str, Str)> = [
   ("cw", "You weighed exactly these sacks in weighing 1"),
   ("\tay", "The verdict"),
   ("\rs", "A model solution"),
+  ("q", "Choose your rank"),
+  ("j\r", "could hide"),
+  ("w", "1▸The whole depot"),
+  ("ay\r", "In truth, weighing 1 lost"),
+  ("s", "A model solution"),
   ("q", "Choose your rank"),
 ]
 
