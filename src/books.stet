@@ -176,6 +176,10 @@ pub fn Books.drying(self, filter: Filter) -> Range { total_drying(@group(filter)
 
 // How much of the group's loss could be either drying or theft.
 pub fn Books.leeway(self, filter: Filter) -> Weight {
+  claim result == @sacks.sum(sack => if filter.selects(sack) { sack.leeway(@year) } else { 0 })
+
+  // The clerk asks this for every name on every redraw, so don't read the books needlessly.
+  if @year is :usual { return 0 }
   @sacks.sum(sack => if filter.selects(sack) { sack.leeway(@year) } else { 0 })
 }
 
