@@ -123,6 +123,22 @@ pub fn Audit.verdict(self) -> Verdict? {
 // How much of a group's loss was drying and how much was theft, once the case is closed.
 pub fn Audit.true_losses(self, filter: Filter) -> Losses? {
   claim (result is none) == (@accused is none)
+  claim if result is some(truth) {
+    truth.theft == @depot.sum_of_thefts(filter)
+      and truth.drying + truth.theft == @depot.books.booked(filter) - @depot.sum_of_sacks(filter)
+  }
+
+  // Damp never frames anyone: whenever the group is weighed, the truth is within the clerk's
+  // ranges.
+  claim every weighing: Weighing {
+    if result is some(truth)
+        and weighing.filter == filter
+        and weighing.weight == @depot.sum_of_sacks(filter) {
+      figures = weighing.figures(@depot.books)
+      figures.short.least <= truth.theft <= figures.short.most
+        and figures.drying.least <= truth.drying <= figures.drying.most
+    }
+  }
 
   if @accused is none { none } else { @depot.losses(filter) }
 }

@@ -89,8 +89,13 @@ pub fn Sack.heaviest(self, year: Year) -> Weight {
   @booked() - @drying(year).least
 }
 
+// The widest range is spring's in a damp year, which spans 4% of up to 55 kg.
+pub const most_leeway: Weight = 2_20
+
+pub type Leeway = Weight where 0 <= it <= most_leeway
+
 // How much lighter than that it can be, by drying alone.
-pub fn Sack.leeway(self, year: Year) -> Weight {
+pub fn Sack.leeway(self, year: Year) -> Leeway {
   claim result == match @receipt.season {
     :spring if year is :damp => @kilos * 4
     :summer if year is :damp => @kilos * 2

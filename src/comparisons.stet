@@ -3,7 +3,7 @@
 // Shortages here are what's left after the least drying, so any further drying is part of them.
 part proofs/comparisons
 
-import ./books { Books, Range, Sack, Weight, Year }
+import ./books { Books, Sack, Weight, Year, most_leeway }
 import ./depot { Depot, least_theft, most_theft }
 import ./evidence { Weighing, explains_each }
 import ./sources { Source }
@@ -36,22 +36,30 @@ fn times_counted(factors: Comparison, groups: Groups) -> Int {
     + (if groups[3] { factors[3] } else { 0 })
 }
 
+const most_lack = most_theft + most_leeway
+
+type Amount = Weight where 0 <= it <= most_lack
+data Lack { least: Amount, most: Amount }
+
 // What a sack could lack after its least drying, if the suspect is guilty.
-fn could_lack(sack: Sack, year: Year, suspect: Source) -> Range {
+fn could_lack(sack: Sack, year: Year, suspect: Source) -> Lack {
   claim result.least == if sack.receipt.names(suspect) { 1_00 } else { 0 }
   claim result.most == 2 * result.least + sack.leeway(year)
 
   leeway = sack.leeway(year)
   if sack.receipt.names(suspect) {
-    Range { least: least_theft, most: most_theft + leeway }
+    Lack { least: least_theft, most: most_theft + leeway }
   } else {
-    Range { least: 0, most: leeway }
+    Lack { least: 0, most: leeway }
   }
 }
 
+// A sack is counted up to twice in each of the four weighings.
+type Share = Weight where -8 * most_lack <= it <= 8 * most_lack
+
 // The least and the most that a sack can add to the comparison's total. The spec below calls these
 // too, so they claim that they're exact.
-fn least_share(factors: Comparison, groups: Groups, lack: Range) -> Weight {
+fn least_share(factors: Comparison, groups: Groups, lack: Lack) -> Share {
   claim every amount in lack.least..=lack.most { result <= times_counted(factors, groups) * amount }
   claim [lack.least, lack.most].any(amount => result == times_counted(factors, groups) * amount)
 
@@ -59,7 +67,7 @@ fn least_share(factors: Comparison, groups: Groups, lack: Range) -> Weight {
   min(times * lack.least, times * lack.most)
 }
 
-fn most_share(factors: Comparison, groups: Groups, lack: Range) -> Weight {
+fn most_share(factors: Comparison, groups: Groups, lack: Lack) -> Share {
   claim every amount in lack.least..=lack.most { result >= times_counted(factors, groups) * amount }
   claim [lack.least, lack.most].any(amount => result == times_counted(factors, groups) * amount)
 
@@ -137,6 +145,7 @@ pub fn fit_together(books: Books, weighings: [Weighing], suspect: Source) -> Boo
   count = weighings.size
   shortages = [0, 1, 2, 3].map(at => if at < count { weighings[at].shortage(books) } else { 0 })
   prove every at in 0..4 { shortages[at] == shortage_at(books, weighings, at) }
+  prove every at in 0..4 { 0 <= shortages[at] <= most_lack * books.sacks.size }
   lacking = books.sacks
     .filter(sack => could_lack(sack, books.year, suspect).most > 0)
     .map(sack => (groups_of(sack, weighings), could_lack(sack, books.year, suspect)))

@@ -110,10 +110,28 @@ pub fn Depot.weigh(self, filter: Filter) -> Weight {
   total
 }
 
+// What was taken from the group's sacks, among the first `end` in the books.
+spec fn Depot.taken_before(self, filter: Filter, end: Int) -> Int {
+  if end <= 0 or end > @books.sacks.size { return 0 }
+  last = if filter.selects(@books.sacks[end - 1]) { @taken_from(end - 1) } else { 0 }
+  @taken_before(filter, end - 1) + last
+}
+
+pub spec fn Depot.sum_of_thefts(self, filter: Filter) -> Int {
+  @taken_before(filter, @books.sacks.size)
+}
+
 // What a group's loss really was.
 pub data Losses { drying: Weight, theft: Weight }
 
 pub fn Depot.losses(self, filter: Filter) -> Losses {
+  claim result.drying + result.theft == @books.booked(filter) - @sum_of_sacks(filter)
+  claim result.theft == @sum_of_thefts(filter)
+  claim @books.drying(filter).least <= result.drying <= @books.drying(filter).most
+  claim 1_00 * @books.count(filter, @culprit)
+    <= result.theft
+    <= 2_00 * @books.count(filter, @culprit)
+
   var drying = 0, theft = 0
   for at, sack in @books.sacks {
     if filter.selects(sack) {

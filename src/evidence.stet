@@ -60,6 +60,14 @@ pub fn robbed_range(short: Range, sacks: Size) -> Range {
 
 // How many of the group's sacks the clerk says were robbed.
 pub fn Weighing.robbed(self, books: Books) -> Range {
+  claim result.most <= books.group(@filter).size
+
+  // The range takes in just the names that this weighing doesn't clear.
+  claim every name: Source {
+    (result.least <= books.count(@filter, name) <= result.most)
+      == is_explained(books, @filter, name, @weight)
+  }
+
   robbed_range(@figures(books).short, books.group(@filter).size)
 }
 

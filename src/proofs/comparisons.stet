@@ -72,6 +72,10 @@ pub proof fn explains_fewer(books: Books, weighings: [Weighing], suspect: Source
         == times_counted(factors, groups_of(sack, weighings))
     }
 
+    prove least_total(books.sacks, books.year, fewer, factors, suspect)
+      == least_total(books.sacks, books.year, weighings, factors, suspect)
+    prove most_total(books.sacks, books.year, fewer, factors, suspect)
+      == most_total(books.sacks, books.year, weighings, factors, suspect)
     prove every at in 0..4 {
       factors[at] * shortage_at(books, fewer, at) == factors[at] * shortage_at(books, weighings, at)
     }
