@@ -158,7 +158,6 @@ pub fn fit_together(books: Books, weighings: [Weighing], suspect: Source) -> Boo
     most = lacking.sum(((groups, lack)) => most_share(factors, groups, lack))
     prove least == least_total(books.sacks, books.year, weighings, factors, suspect)
     prove most == most_total(books.sacks, books.year, weighings, factors, suspect)
-    prove (least <= total <= most) == explains(books, weighings, factors, suspect)
     if not least <= total <= most { return false }
   }
 

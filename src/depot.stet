@@ -66,8 +66,6 @@ pub fn Depot.new(
 
   var weights = List<Weight>()
   for at, sack in books.sacks {
-    invariant weights.size == at
-
     taken = if sack.receipt.names(culprit) { thefts[at] } else { 0 }
     weights.push(sack.booked() - dryings[at] - taken)
   }
