@@ -1,7 +1,7 @@
 # Notes
 
 ## Open questions about the spec
-None.
+- **Do whole hundredths count as evidence?** True drying comes in whole hundredths of a kg, so with three or four overlapping weighings an odd last digit could, very rarely, rule out a name that the ranges leave. The game doesn't tell the player that, so the clerk and the stars allow any drying within the ranges.
 
 ## Rules that must always hold
 1. A group weighs exactly the sum of its sacks.
@@ -24,7 +24,7 @@ None.
 - A column with no ticks selects everything. Changing a tick closes any open stack or sack.
 - Weighing an empty group, or exactly the sacks of an earlier weighing, is refused and costs nothing.
 - A name is cleared when no drying within the ranges, with thefts of 1 to 2 kg from its sacks, would give all the readings together. A sack dried the same in every weighing. The clerk, the stars and the model solution all go by that.
-- The thief's habit isn't evidence, and nor is a season's lean, or that losses come in whole hundredths of a kg.
+- The thief's habit isn't evidence, and nor is a season's lean.
 - You may go on reading the books after the last weighing, and then accuse.
 - A right answer earns one star if the player's weighings left other suspects, two if they left none, and three if there was also a weighing to spare.
 - Once a case is closed, every rank has the clerk, and the picture marks the short stacks. The model solution stops as soon as one suspect is left.
