@@ -1,7 +1,7 @@
 # Notes
 
 ## Open questions about the spec
-- **Do whole hundredths count as evidence?** True drying comes in whole hundredths of a kg, so with three or four overlapping weighings an odd last digit could, very rarely, rule out a name that the ranges leave. The game doesn't tell the player that, so the clerk and the stars allow any drying within the ranges.
+- **Should the clerk warn of a weighing that only turns out to clear nobody?** The ticket asks for a warning whenever a weighing would clear no further name. But that often depends on the reading, and a clerk who knew the reading would be a free weighing: the warning, or the lack of one, would tell me about the source, against rule 6. So rule 6 stands, and the clerk warns only when no reading that's still possible would clear a name. A weighing that could have cleared one, and happens not to, is spent with no warning.
 
 ## Rules that must always hold
 1. A group weighs exactly the sum of its sacks.
@@ -11,6 +11,8 @@
 5. Drying never frames anyone, even in a damp year. However the sacks dried within their ranges, sound reasoning never clears the source, and the true theft in a weighed group is within the clerk's range.
 6. I win if I name the source, and only then. Before the verdict, nothing but the scales tells me the source or the true drying.
 7. A rank and a number deal the same case in every version, since players pass them on.
+8. A weighing that would clear a name is never held up by a warning.
+9. A warning costs nothing, and pressing `w` again weighs just the selected sacks, for one weighing.
 
 ## Other rules
 - A receipt is one delivery, kept as one stack of 2 to 12 sacks. Each sack is booked at 45 to 55 kg, and each shed has six stacks.
@@ -23,8 +25,10 @@
 - The clerk gives the fewest and the most robbed sacks that fit a weighing, and never more than the group holds. If the fewest is zero, drying could explain it all. The group's names are called innocent only if the most is zero too.
 - A column with no ticks selects everything. Changing a tick closes any open stack or sack.
 - Weighing an empty group, or exactly the sacks of an earlier weighing, is refused and costs nothing.
-- A name is cleared when no drying within the ranges, with thefts of 1 to 2 kg from its sacks, would give all the readings together. A sack dried the same in every weighing. The clerk, the stars and the model solution all go by that.
-- The thief's habit isn't evidence, and nor is a season's lean.
+- At every rank but the Inspector's, the first `w` only warns if the weighing is sure to clear nobody, whatever the scales say. The clerk goes by the books and the readings so far, and not by names struck out by hand. Every refusal comes before the warning.
+- The warning lasts for one key. If that's `w`, the group is weighed. Any other key drops the warning and does its usual job.
+- A name is cleared when no drying within the ranges, with thefts of 1 to 2 kg from its sacks, would give all the readings together. A sack dried the same in every weighing. The clerk, the warning, the stars and the model solution all go by that.
+- The thief's habit isn't evidence. Nor is a season's lean, or that drying comes in whole hundredths.
 - You may go on reading the books after the last weighing, and then accuse.
 - A right answer earns one star if the player's weighings left other suspects, two if they left none, and three if there was also a weighing to spare.
 - Once a case is closed, every rank has the clerk, and the picture marks the short stacks. The model solution stops as soon as one suspect is left.
