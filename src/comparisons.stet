@@ -3,7 +3,7 @@
 // Shortages here are what's left after the least drying, so any further drying is part of them.
 part proofs/comparisons
 
-import ./books { Books, Sack, Weight, Year, most_leeway }
+import ./books { Books, Filter, Range, Sack, Weight, Year, most_leeway }
 import ./depot { Depot, least_theft, most_theft }
 import ./evidence { Weighing, explains_each }
 import ./sources { Source }
@@ -146,22 +146,75 @@ pub fn fit_together(books: Books, weighings: [Weighing], suspect: Source) -> Boo
   shortages = [0, 1, 2, 3].map(at => if at < count { weighings[at].shortage(books) } else { 0 })
   prove every at in 0..4 { shortages[at] == shortage_at(books, weighings, at) }
   prove every at in 0..4 { 0 <= shortages[at] <= most_lack * books.sacks.size }
-  lacking = books.sacks
-    .filter(sack => could_lack(sack, books.year, suspect).most > 0)
-    .map(sack => (groups_of(sack, weighings), could_lack(sack, books.year, suspect)))
+  lacking = lacking_sacks(books, weighings, suspect)
   for factors in comparisons(count) {
-    total = factors[0] * shortages[0]
-      + factors[1] * shortages[1]
-      + factors[2] * shortages[2]
-      + factors[3] * shortages[3]
-    least = lacking.sum(((groups, lack)) => least_share(factors, groups, lack))
-    most = lacking.sum(((groups, lack)) => most_share(factors, groups, lack))
+    total = total_of(factors, shortages)
+    Range { least, most } = total_range(factors, lacking)
     prove least == least_total(books.sacks, books.year, weighings, factors, suspect)
     prove most == most_total(books.sacks, books.year, weighings, factors, suspect)
     if not least <= total <= most { return false }
   }
 
   true
+}
+
+// Of the weights in `range`, those that a further weighing could give and still fit together with
+// the others. Returns none if there aren't any.
+pub fn weights_that_fit(
+  books: Books,
+  weighings: [Weighing],
+  filter: Filter,
+  suspect: Source,
+  range: Range,
+) -> Range? {
+  count = weighings.size
+
+  // The totals are those of a reading of zero, so the real one is still to be taken from them.
+  with_zero = weighings + [Weighing { filter, weight: 0 }]
+  shortages = [0, 1, 2, 3].map(at => if at <= count { with_zero[at].shortage(books) } else { 0 })
+  lacking = lacking_sacks(books, with_zero, suspect)
+  var weights = range
+  for factors in comparisons(count + 1) {
+    total = total_of(factors, shortages)
+    Range { least, most } = total_range(factors, lacking)
+    weights = try narrowed(weights, factors[count], total - most, total - least)
+  }
+
+  weights
+}
+
+// The weights that come to between `least` and `most` when they're counted `factor` times.
+fn narrowed(weights: Range, factor: Factor, least: Int, most: Int) -> Range? {
+  if factor == 0 {
+    return if least <= 0 <= most { weights } else { none }
+  }
+
+  (low, high) = if factor > 0 { (least, most) } else { (-most, -least) }
+  first = max(weights.least, low.ceil_div(factor.abs()))
+  last = min(weights.most, high.floor_div(factor.abs()))
+  if first <= last { Range { least: first, most: last } } else { none }
+}
+
+// The sacks that could lack anything if the suspect is guilty, each with its weighings.
+fn lacking_sacks(books: Books, weighings: [Weighing], suspect: Source) -> List<(Groups, Lack)> {
+  books.sacks
+    .filter(sack => could_lack(sack, books.year, suspect).most > 0)
+    .map(sack => (groups_of(sack, weighings), could_lack(sack, books.year, suspect)))
+}
+
+fn total_of(factors: Comparison, shortages: [Weight]) -> Weight {
+  factors[0] * shortages[0]
+    + factors[1] * shortages[1]
+    + factors[2] * shortages[2]
+    + factors[3] * shortages[3]
+}
+
+// What these sacks could add up to in the comparison.
+fn total_range(factors: Comparison, lacking: [(Groups, Lack)]) -> Range {
+  Range {
+    least: lacking.sum(((groups, lack)) => least_share(factors, groups, lack)),
+    most: lacking.sum(((groups, lack)) => most_share(factors, groups, lack)),
+  }
 }
 
 // Every comparison that leaves out the weighings that haven't been made.

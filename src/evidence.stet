@@ -1,6 +1,6 @@
 // What follows from the books and the weighings, for someone who doesn't know the culprit.
 import ./books { Books, Filter, Range, Sack, Weight, Year, are_distinct }
-import ./comparisons { explains_together, fit_together }
+import ./comparisons { explains_together, fit_together, weights_that_fit }
 import ./depot { Depot, is_explained, least_theft, most_theft }
 import ./sources { Source }
 
@@ -100,6 +100,31 @@ pub fn suspects_left(books: Books, weighings: [Weighing]) -> List<Source> {
   prove if books.is_well_listed() { are_distinct(left) }
   prove if books.is_well_listed() and left.size > 1 { left[0] != left[1] }
   left
+}
+
+// The readings of a further weighing that wouldn't clear the suspect, or none if any reading would.
+fn possible_weights(
+  books: Books,
+  weighings: [Weighing],
+  filter: Filter,
+  suspect: Source,
+) -> Range? {
+  count = books.count(filter, suspect)
+  heaviest = Weighing { filter, weight: 0 }.shortage(books)
+  by_itself = Range {
+    least: heaviest - most_theft * count - books.leeway(filter),
+    most: heaviest - least_theft * count,
+  }
+
+  weights_that_fit(books, weighings, filter, suspect, by_itself)
+}
+
+// Whether a further weighing would clear nobody, whatever the scales said. That's when every
+// suspect could give just the same readings. Going by the true one would give the source away.
+pub fn is_sure_to_clear_nobody(books: Books, weighings: [Weighing], filter: Filter) -> Bool {
+  readings = suspects_left(books, weighings)
+    .map(suspect => possible_weights(books, weighings, filter, suspect))
+  readings.all(weights => weights == readings[0])
 }
 
 // The weighings clear everyone else.

@@ -1,7 +1,9 @@
 import random
 import ./books { Receipt }
 import ./depot { Theft }
-import ./samples { mixed_books, robbed_depot, small_books, small_method, stack_of, ticking }
+import ./samples {
+  dried_depot, mixed_books, robbed_depot, small_books, small_method, stack_of, ticking,
+}
 import ./sources { Cart, Season, Shed }
 
 fn left_after(take filter: Filter, weight: Weight) -> List<Str> {
@@ -335,4 +337,86 @@ test "in a damp year, a suspect is left exactly when some drying and thefts give
 
     expect is_red_left_in_damp(sacks, halves) == can_be_lost(sacks, halves.map(lost => 6 * lost))
   }
+}
+
+test "a weighing is sure to clear nobody if the suspects have as many sacks as each other in it" {
+  // Stack 1 has only dried, which leaves River, Birch, Winter and Blue.
+  weighings = [Weighing { filter: Filter { scope: :stack(1) }, weight: 94_00 }]
+  expect is_sure_to_clear_nobody(small_books(), weighings, Filter { scope: :sack(1, 2) })
+  expect not is_sure_to_clear_nobody(small_books(), weighings, Filter { scope: :stack(2) })
+
+  var books = small_books()
+  books.suspects = [:supplier(:birch), :cart(:red)]
+  expect is_sure_to_clear_nobody(books, [], ticking([:shed(:river)]))
+  expect not is_sure_to_clear_nobody(books, [], ticking([:shed(:north)]))
+}
+
+test "a weighing whose reading follows from the others is sure to clear nobody" {
+  books = small_books(each(Year.all))
+  halves = [Filter {}, ticking([:shed(:north)])]
+  weighings = follow(halves, robbed_depot(books, :supplier(:birch), [2_00; 7]))
+  expect suspects_left(books, weighings).size > 1
+  expect is_sure_to_clear_nobody(books, weighings, ticking([:shed(:river)]))
+  expect not is_sure_to_clear_nobody(books, weighings[..1], ticking([:shed(:river)]))
+}
+
+test "a weighing that could clear a name isn't sure to clear nobody, even if this reading doesn't" {
+  var books = small_books()
+  books.suspects = [:supplier(:abbot), :supplier(:birch)]
+  north = ticking([:shed(:north)])
+  expect suspects_left(books, [Weighing { filter: north, weight: 138_55 - 2_00 }]) == books.suspects
+  expect not is_sure_to_clear_nobody(books, [], north)
+}
+
+// Some of the sacks, each of which is in a shed of its own.
+fn draw_ticks(sack_count: Size, edit rng: random.Rng) -> Filter {
+  ticks_for(List.filled_by(sack_count, _ => draw_groups(edit rng)), 0)
+}
+
+// Up to six sacks, each in a shed of its own, and three suspects.
+fn draw_depot(year: Year, edit rng: random.Rng) -> Depot {
+  suspects: List<Source> = [:supplier(:abbot), :cart(:red), :cart(:blue)]
+  sacks = List.filled_by(rng.between(1, 6), at => {
+    receipt = Receipt {
+      stack: at + 1,
+      shed: Shed.all[at],
+      supplier: if rng.below(2) == 0 { :abbot } else { :birch },
+      season: Season.all[rng.below(4)],
+      cart: Cart.all[rng.below(2)],
+    }
+
+    Sack { receipt, number: 1, kilos: 45 }
+  })
+
+  thefts = sacks.map(_ => Theft(rng.between(1_00, 2_00)))
+  dried = sacks.map(sack => rng.between(0, sack.leeway(year)))
+  dried_depot(Books { year, suspects, sacks }, suspects[rng.below(3)], thefts, dried)
+}
+
+// The slow model tries every reading, up to a loss of 8% and 2 kg from each sack.
+test "a weighing is sure to clear nobody exactly when no possible reading clears a name" (
+  year: Year,
+  seed: Int,
+) {
+  set_time_limit(120s)
+  var rng = random.new(seed)
+  robbed = draw_depot(year, edit rng)
+  books = robbed.books
+  earlier = List.filled_by(rng.between(0, 3), _ => draw_ticks(books.sacks.size, edit rng))
+  weighings = follow(earlier, robbed)
+  filter = draw_ticks(books.sacks.size, edit rng)
+  before = suspects_left(books, weighings)
+  ranges = before.map(suspect => possible_weights(books, weighings, filter, suspect))
+  var could_clear = false
+  for lost in 0..=5_60 * books.group(filter).size {
+    weight = books.booked(filter) - lost
+    after = suspects_left(books, weighings + [Weighing { filter, weight }])
+    if not after.is_empty() and after != before { could_clear = true }
+    for at, suspect in before {
+      expect after.has(suspect)
+        == (ranges[at] is some(range) and range.least <= weight <= range.most)
+    }
+  }
+
+  expect is_sure_to_clear_nobody(books, weighings, filter) == not could_clear
 }
