@@ -10,11 +10,11 @@ import ./sources { Cart, Season, Shed, Source, Supplier }
 // `breadth` is the number of sheds, of suppliers and of carts.
 // A rank's place in this table seeds its cases, so a new one goes last.
 pub table Rank | title: Str | breadth: Size | allowance: Size | year: Year
-    | is_drying_worked_out: Bool | are_names_struck: Bool {
-  apprentice | "Apprentice" | 3 | 4 | :usual | true  | true
-  auditor    | "Auditor"    | 5 | 4 | :usual | true  | false
-  inspector  | "Inspector"  | 7 | 3 | :usual | false | false
-  assessor   | "Assessor"   | 4 | 4 | :damp  | true  | false
+    | is_drying_worked_out: Bool | are_names_struck: Bool | is_warning_given: Bool {
+  apprentice | "Apprentice" | 3 | 4 | :usual | true  | true  | true
+  auditor    | "Auditor"    | 5 | 4 | :usual | true  | false | true
+  inspector  | "Inspector"  | 7 | 3 | :usual | false | false | false
+  assessor   | "Assessor"   | 4 | 4 | :damp  | true  | false | true
 }
 
 // A further weighing wouldn't be compared with the others.

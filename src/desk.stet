@@ -2,7 +2,9 @@
 import ./audit { Audit }
 import ./books { Books, Filter }
 import ./cases { CaseNumber, Rank }
-import ./evidence { Weighing, explains_all, singles_out, suspects_left, until_solved }
+import ./evidence {
+  Weighing, explains_all, is_sure_to_clear_nobody, singles_out, suspects_left, until_solved,
+}
 import ./sources { Facet, Source }
 
 pub type Dialog = rules | drying_table | accusing(Source) | verdict | leaving
@@ -15,6 +17,8 @@ pub type Desk {
   pub dialog: Dialog? = none,
   // Why the last key was refused, if it was.
   pub notice: Text = "",
+  // Whether the clerk has just held up a weighing, which the next w makes anyway.
+  pub is_warning: Bool = false,
   // Whether the notebook has the model solution, which it only can once the case is closed.
   pub readonly is_showing_solution: Bool = false,
   // The names that the player has struck out by hand.
@@ -157,9 +161,19 @@ spec fn Desk.can_weigh(self) -> Bool {
     and every earlier in @audit.weighings { not @books().is_same_group(earlier.filter, @filter) }
 }
 
+// A refusal comes before any warning.
+fn Desk.is_warning_due(self) -> Bool {
+  @rank.is_warning_given
+    and not @is_closed()
+    and @audit.weighings_left() > 0
+    and is_sure_to_clear_nobody(@books(), @audit.weighings, @filter)
+}
+
 pub fn Desk.weigh(edit self) {
   // It weighs just what's selected, or else it costs nothing and the player is told why.
-  claim if (old self).can_weigh() {
+  claim if @is_warning {
+    @audit == old @audit and not old @is_warning
+  } else if (old self).can_weigh() {
     @audit.weighings.size == old @audit.weighings.size + 1
       and @audit.weighings.last() is some(newest)
       and newest.filter == @filter
@@ -172,10 +186,13 @@ pub fn Desk.weigh(edit self) {
   claim @audit.allowance == old @audit.allowance and @audit.accused == old @audit.accused
   claim @audit == old @audit or @audit.weighings.size == old @audit.weighings.size + 1
 
+  was_warned = replace(edit @is_warning, false)
   if @books().group(@filter).is_empty() {
     @notice = "Those ticks select no sacks, so there's nothing to weigh."
   } else if not @is_closed() and @find_selection() is some(at) {
     @notice = "You weighed exactly these sacks in weighing {at + 1}, and they haven't changed."
+  } else if not was_warned and @is_warning_due() {
+    @is_warning = true
   } else {
     @audit.weigh(@filter) catch refusal {
       @notice = match refusal {

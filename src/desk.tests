@@ -85,9 +85,9 @@ fn look(edit session: ui.Session, edit desk: Desk, keys: Str) -> (List<List<Run>
   (frame.runs(), frame.cursor)
 }
 
-fn Desk.after_weighing(take self) -> List<Weighing> {
+fn Desk.after_w(take self) -> Desk {
   @weigh()
-  @audit.weighings
+  self
 }
 
 test "until the scales differ, the screen is the same whoever is guilty and however the grain dried" (
@@ -107,7 +107,12 @@ test "until the scales differ, the screen is the same whoever is guilty and howe
   )
   var other_session = ui.Session.new((80, 24))
   for key in presses {
-    if key is :weigh and desk.after_weighing() != other.after_weighing() { continue }
+    if key is :weigh {
+      (after, other_after) = (desk.after_w(), other.after_w())
+      expect after.is_warning == other_after.is_warning
+      if after.audit.weighings != other_after.audit.weighings { continue }
+    }
+
     if key is :yes and desk.dialog is some(:accusing(_)) { continue }
     expect look(edit session, edit desk, key.bytes)
       == look(edit other_session, edit other, key.bytes)
@@ -148,10 +153,10 @@ test "the screen is the same for every suspect that the weighings leave" {
   set_time_limit(120s)
   dealt = Desk.new(each(Rank.all), 12)
   keys = each(
-    "w",                                         // the whole depot
-    "l w",                                       // a supplier
-    "ll wcj w",                                  // two seasons
-    "\t\r\rw\x1bj\rw\x1b\x1bj\r\rw\x1bj\rwc\t",  // single sacks, until the allowance is spent
+    "w",                                            // the whole depot
+    "l w",                                          // a supplier
+    "ll wcj w",                                     // two seasons
+    "\t\r\rw\x1bj\rww\x1b\x1bj\r\rww\x1bj\rwwc\t",  // single sacks, until the allowance is spent
   )
 
   var weighed = copy dealt, session = ui.Session.new((80, 24))
@@ -185,7 +190,7 @@ test "the model solution can be ticked and weighed, and it wins whoever is guilt
         desk.toggle_tick()
       }
 
-      _ = press(edit session, edit desk, "wc")
+      _ = press(edit session, edit desk, "wwc")
     }
 
     expect suspects_left(desk.books(), desk.audit.weighings) == [culprit]
@@ -299,4 +304,40 @@ test "an Assessor's widest figures fit the smallest screen" {
 
   screen = press(edit session, edit desk, keys).text()
   expect words_of(screen).contains(expected) and not screen.contains("…")
+}
+
+// If the clerk went by the true reading, the warning would be a free weighing.
+test "there's no warning if another reading would clear a name, whatever the true one does" {
+  // North leaves River, Mill and Autumn, who have 17, 21 and 17 of Abbot's sacks.
+  (theft, left) = each((1_50, 3), (2_00, 1))
+  dealt = Desk.new(:apprentice, 2)
+  var desk = dealt.robbed_by(:shed(:mill), dealt.even_thefts(theft), dealt.even_drying(0))
+  var session = ui.Session.new((80, 24))
+  expect press(edit session, edit desk, " wcl w").text().contains("2 weighings left")
+  expect desk.audit.suspects_left().size == left
+}
+
+test "a warning is free, only holds up a weighing that clears nobody, and yields to a second w" (
+  rank: Rank,
+  groups: [[u8; 2]; 5],
+) {
+  set_time_limit(120s)
+  var desk = Desk.new(rank, 2)
+  suspects = copy desk.books().suspects
+  for ticks in groups {
+    desk.clear_ticks()
+    for tick in ticks {
+      desk.move_to(suspects[tick % suspects.size])
+      desk.toggle_tick()
+    }
+
+    before = copy desk
+    desk.weigh()
+    if not desk.is_warning { continue }
+    expect rank is not :inspector and desk.audit == before.audit
+    desk.weigh()
+    expect desk.audit.weighings_left() == before.audit.weighings_left() - 1 and not desk.is_warning
+    expect desk.audit.weighings.last()?.filter == before.filter
+    expect desk.audit.suspects_left() == before.audit.suspects_left()
+  }
 }

@@ -29,8 +29,9 @@ pub fn show(edit desk: Desk) -> Request {
   claim before Desk.accuse(_, _) { ui.is_pressed(:char('y')) returned true }
   claim Desk.weigh.calls.size <= 1
 
-  ui.intercept_keys(_ => {
+  ui.intercept_keys(event => {
     desk.notice.clear()
+    if event is not :key(:char('w'), :plain) { desk.is_warning = false }
     false
   })
 
@@ -116,6 +117,13 @@ fn selection_drying(desk: Desk) -> Text {
 
 fn advice(desk: Desk) {
   if not desk.notice.is_empty() { return ui.text(desk.notice, style: accent) }
+  if desk.is_warning {
+    return ui.text(
+      "This weighing would clear nobody. Press w again to weigh it anyway.",
+      style: accent,
+    )
+  }
+
   if last_suspect(desk) is some(name) {
     return ui.text(
       "Only {wording.full_name(name)} is left. Put the cursor on that name, and press a to accuse it.",

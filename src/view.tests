@@ -1,8 +1,9 @@
-// These play Apprentice case 1 with no terminal. Its source is the River shed.
+// These play with no terminal, mostly in Apprentice case 1. Its source is the River shed.
 import extra/tui { Frame }
 import ./cases
 import ./evidence
 import ./samples { words_of }
+import ./walkthrough { move_to }
 
 const down = "\x1b[B"
 const left = "\x1b[D"
@@ -66,7 +67,7 @@ test "the same sacks aren't weighed twice, even under other ticks" {
 }
 
 test "a fifth weighing is refused" {
-  expect screen_after("w wj wc wcj w").contains("You have no weighings left")
+  expect screen_after("w wj wwc wwcj w").contains("You have no weighings left")
 }
 
 test "a weighing's number selects its group again" {
@@ -131,7 +132,7 @@ test "the verdict tells a proof from a guess" {
   expect screen_after("jay").contains("You're right. It was the River shed.")
   expect screen_after("jay").contains("★☆☆  A lucky guess: your weighings left 13 suspects.")
   expect screen_after(" wcj way").contains("★★★  Proved beyond doubt, with 2 weighings to spare.")
-  expect screen_after("w wcjj wck way").contains("★★☆  Proved beyond doubt")
+  expect screen_after("w wcjj wwck wway").contains("★★☆  Proved beyond doubt")
 }
 
 test "the verdict explains a wrong accusation" {
@@ -195,10 +196,11 @@ fn notebook_row(screen: Str) -> Size? {
 test "on the smallest screen, no page moves the notebook or cuts off the advice" {
   var desk = Desk.new(each(cases.Rank.all), 1)
   row = notebook_row(play(edit desk, "").text())
-  _ = play(edit desk, each("", " w", "w wj wj wc", "ay\r", "ay\rs"))
+  _ = play(edit desk, each("", " w", "w wwj wwj wwc", "ay\r", "ay\rs"))
 
-  // These are the names, a refusal, the stacks, a stack, a sack, and the names again.
-  for keys in ["", "ww", "\t", "\r", "\r", "\t"] {
+  // These are the names, a weighing or a warning, a refusal, the stacks, a stack, a sack, and the
+  // names again.
+  for keys in ["", "w", "ww", "\t", "\r", "\r", "\t"] {
     screen = play(edit desk, keys).text()
     expect row is not none and notebook_row(screen) == row
     expect not screen.lines().last_items(3).any(line => line.contains("…"))
@@ -273,6 +275,7 @@ test "without a clerk to strike out names, nobody points out the last suspect" {
   for filter in copy desk.audit.method() {
     desk.recall(evidence.Weighing { filter, weight: 0 })  // This only selects the group.
     desk.weigh()
+    if desk.is_warning { desk.weigh() }
   }
 
   expect desk.audit.suspects_left().size == 1
@@ -316,4 +319,134 @@ test "an Assessor's notebook and drying table give ranges" {
   expect drying_table.contains("Winter 1 month 1% 1,344 13.44")
   expect drying_table.contains("In all 7,081 221.60 to 350.64")
   expect not drying_table.contains("exactly this share")
+}
+
+const warning = "This weighing would clear nobody. Press w again to weigh it anyway."
+
+// Ticks just these names, and presses w once.
+fn weigh(edit desk: Desk, titles: [Str]) -> Text {
+  _ = play(edit desk, "c")
+  for name in desk.books().suspects.filter(name => titles.has(name.title())) {
+    move_to(edit desk, name)
+    _ = play(edit desk, " ")
+  }
+
+  play(edit desk, "w").text()
+}
+
+fn names_left(desk: Desk) -> List<Str> { desk.audit.suspects_left().map(name => name.title()) }
+
+// None of the names that North leaves has a sack from Winter.
+fn warned_about_winter() -> Desk {
+  var desk = Desk.new(:apprentice, 2)
+  expect weigh(edit desk, ["North"]).contains("2,756.18")
+  expect names_left(desk) == ["River", "Mill", "Autumn"]
+  screen = weigh(edit desk, ["Winter"])
+  expect screen.contains(warning) and screen.contains("3 weighings left")
+  expect desk.weighings().size == 1
+  desk
+}
+
+test "the clerk warns of a group in which no suspect has a sack, and a second w weighs it" {
+  var desk = warned_about_winter()
+  screen = play(edit desk, "w").text()
+  expect screen.contains("2▸Winter") and screen.contains("2,147.31")
+  expect screen.contains("2 weighings left") and not screen.contains(warning)
+}
+
+test "another key drops the warning and does its usual job" {
+  var desk = warned_about_winter()
+  expect not play(edit desk, "j").text().contains(warning)
+  expect desk.name_at_cursor() == :season(:spring)
+  screen = play(edit desk, "w").text()
+  expect screen.contains(warning) and screen.contains("3 weighings left")
+  expect weigh(edit desk, ["River"]).contains("1,983.73") and names_left(desk) == ["Mill"]
+}
+
+test "w starts afresh after a key that does nothing, or a box that takes the next w" {
+  var desk = warned_about_winter()
+  keys = each("z", "W", "\x17", "\x1b", "\x1b[15~", "\t", "dwd", "?w?", "awn", "qwn")
+  expect not play(edit desk, keys).text().contains(warning)
+  screen = play(edit desk, "w").text()
+  expect screen.contains(warning) and screen.contains("3 weighings left")
+}
+
+test "the clerk warns of a group in which the suspects have as many sacks as each other" {
+  var desk = Desk.new(:apprentice, 1)
+  _ = weigh(edit desk, ["North"])
+  expect names_left(desk) == ["River", "Mill"]
+  expect weigh(edit desk, ["Summer", "Winter"]).contains(warning)
+  expect play(edit desk, "w").text().contains("3,144.85")
+}
+
+test "there's no warning if the readings together could clear a name" {
+  var desk = Desk.new(:apprentice, 8)
+  _ = weigh(edit desk, ["North"])
+  expect names_left(desk) == ["North", "Spring"]
+  screen = weigh(edit desk, ["Abbot"])
+  expect screen.contains("2,127.73") and not screen.contains(warning)
+  expect names_left(desk) == ["North"]
+}
+
+test "an Assessor is warned of a group whose weight follows from the others" {
+  var desk = Desk.new(:assessor, 7)
+  expect weigh(edit desk, []).contains("6,685.99")
+  expect weigh(edit desk, ["Spring"]).contains("1,632.13")
+  screen = weigh(edit desk, ["Summer", "Autumn", "Winter"])
+  expect screen.contains(warning) and screen.contains("2 weighings left")
+  expect play(edit desk, "w").text().contains("5,053.86")
+}
+
+test "a warning makes no difference to the stars, and doesn't replace a refusal" {
+  var desk = Desk.new(:apprentice, 350)
+  _ = weigh(edit desk, [])
+  _ = weigh(edit desk, ["Autumn"])
+  expect names_left(desk) == ["Autumn"]
+  for _ in 0..2 {
+    expect play(edit desk, "w").text().contains("You weighed exactly these sacks in weighing 2")
+  }
+
+  expect weigh(edit desk, ["North"]).contains(warning)
+  expect play(edit desk, "lljjay").text().contains("★★★  Proved beyond doubt, with 2 weighings to")
+}
+
+test "each refusal comes before the warning, and a second w doesn't override it" {
+  // In each of these, the selected group would clear nobody.
+  (keys, refusal) = each(
+    ("l ll ", "nothing to weigh"),
+    (" w", "You weighed exactly these sacks in weighing 1"),
+    ("w wj wwc wwcj ", "You have no weighings left"),
+    (" wcj way\rc", "The case is closed."),
+  )
+
+  var desk = Desk.new(:apprentice, 1)
+  _ = play(edit desk, keys)
+  before = copy desk.audit
+  for _ in 0..2 {
+    screen = play(edit desk, "w").text()
+    expect screen.contains(refusal) and not screen.contains(warning) and desk.audit == before
+  }
+}
+
+test "names that are struck out by hand make no difference to the warning" {
+  var desk = Desk.new(:auditor, 3)
+  for name in copy desk.books().suspects[1..] {
+    move_to(edit desk, name)
+    _ = play(edit desk, "x")
+  }
+
+  expect desk.struck_names().size == 18 and not desk.struck_names().has(:shed(:north))
+  expect weigh(edit desk, []).contains("9,785.95")
+  expect weigh(edit desk, ["Spring", "Summer"]).contains("6,194.08")
+  expect weigh(edit desk, ["Autumn", "Winter"]).contains(warning)
+  expect play(edit desk, "w").text().contains("3,591.87")
+}
+
+test "an Inspector gets no warning" {
+  var desk = Desk.new(:inspector, 12)
+  _ = weigh(edit desk, [])
+  _ = weigh(edit desk, ["Spring", "Summer"])
+  screen = weigh(edit desk, ["Autumn", "Winter"])
+  expect screen.contains("8,514.39") and screen.contains("0 weighings left")
+  expect not screen.contains(warning)
 }

@@ -47,7 +47,8 @@ fn select(edit desk: Desk, filter: Filter) {
   }
 }
 
-// Weighs each group of the method, and accuses the one name that the weighings haven't cleared.
+// Weighs each group of the method, warning or not, and accuses the one name that the weighings
+// haven't cleared.
 pub fn play(edit desk: Desk) {
   require desk.audit.weighings.is_empty() and not desk.is_closed()
   claim terminates
@@ -61,6 +62,7 @@ pub fn play(edit desk: Desk) {
 
     select(edit desk, filter)
     desk.weigh()
+    if desk.is_warning { desk.weigh() }
   }
 
   [name] = desk.audit.suspects_left() else { panic("one suspect is left") }

@@ -97,7 +97,8 @@ fn solve_from_screen(rank: Rank, number: cases.CaseNumber) {
   for filter in copy player.desk.audit.method() {
     var keys = "c"
     for name in filter.ticked { keys.add(player.keys_to(entries, name.title()) + " ") }
-    weighed = player.press(keys + "w")
+    var weighed = player.press(keys + "w")
+    if weighed.contains("Press w again") { weighed = player.press("w") }
     drying_table = player.press("d")
     _ = player.press("d")
 
