@@ -44,6 +44,15 @@ test "an Assessor's rules and advice say why to weigh young grain, and other ran
   expect not screen_after("{each("", "j", "jj")}\r{each("", "?", "d")}").contains("oung grain")
 }
 
+test "the rules mention the warning at the ranks that have it, and still fit" {
+  (rank_keys, is_warned) = each(("", true), ("j", true), ("jj", false), ("jjj", true))
+  rules = screen_after("{rank_keys}\r{each("", "ay\r")}?")
+  expect rules.contains("warns you before a weighing that's sure to clear nobody.") == is_warned
+  expect rules.contains("╭ How to play") and rules.contains("leave the case")
+  expect rules.contains("│ escape close") and rules.contains("╰{"─".repeat(70)}╯")
+  expect not rules.contains("…")
+}
+
 test "the title screen shows all four ranks, with the Assessor last" {
   screen = screen_after("")
   expect words_of(screen).contains("Bring a pencil. Assessor 4 sheds, 4 weighings.")

@@ -14,9 +14,7 @@ pub fn show(edit desk: Desk, dialog: Dialog) -> Bool {
   claim desk.audit == old desk.audit or (dialog is :accusing(name) and desk.audit.accused == name)
 
   match dialog {
-    :rules => if page("How to play", '?', () => rules.show(desk.books().year)) {
-      desk.dialog = none
-    }
+    :rules => if page("How to play", '?', () => rules.show(desk.rank)) { desk.dialog = none }
     :drying_table => if page("The drying table", 'd', () => drying.show(desk)) {
       desk.dialog = none
     }

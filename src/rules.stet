@@ -1,7 +1,7 @@
 // How to play, in the game's own words.
 import extra/term_ui as ui
 import extra/tui { Run }
-import ./books { Year }
+import ./cases { Rank }
 import ./styles { accent }
 import ./wording { theft_range }
 
@@ -43,15 +43,15 @@ fn damp_year() {
   )
 }
 
-pub fn show(year: Year) {
+pub fn show(rank: Rank) {
   ui.column(gap: 1, () => {
-    match year {
+    match rank.year {
       :usual => usual_year()
       :damp => damp_year()
     }
 
-    ui.column(
-      () => for (key, action, second_key, second_action) in keys {
+    ui.column(() => {
+      for (key, action, second_key, second_action) in keys {
         ui.styled_text([
           Run { text: key.pad_end(8), style: accent },
           Run { text: action.pad_end(24) },
@@ -59,6 +59,11 @@ pub fn show(year: Year) {
           Run { text: second_action },
         ])
       }
-    )
+
+      // An Assessor's rules leave room for only one more line.
+      if rank.is_warning_given {
+        ui.text("The clerk warns you before a weighing that's sure to clear nobody.")
+      }
+    })
   })
 }

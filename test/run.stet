@@ -19,7 +19,10 @@ const steps: List<(Str, Str)> = [
   ("q", "Choose your rank"),
   ("j\r", "could hide"),
   ("w", "1▸The whole depot"),
-  ("ay\r", "In truth, weighing 1 lost"),
+  (" ww", "2▸North"),  // In a few cases, the first w only warns.
+  (" j j j w", "This weighing would clear nobody."),
+  ("w", "3▸River/Mill/Tithe"),
+  ("1ay\r", "In truth, weighing 1 lost"),
   ("s", "A model solution"),
   ("q", "Choose your rank"),
 ]
