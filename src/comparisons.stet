@@ -103,13 +103,13 @@ spec fn explains(
     <= most_total(books.sacks, books.year, weighings, factors, suspect)
 }
 
+pub spec fn shortage_of(books: Books, filter: Filter, weight: Int) -> Int {
+  books.sacks.sum(sack => if filter.selects(sack) { sack.heaviest(books.year) } else { 0 }) - weight
+}
+
 spec fn shortage_at(books: Books, weighings: [Weighing], at: Int) -> Int {
   if not 0 <= at < weighings.size { return 0 }
-  books.sacks.sum(sack => if weighings[at].filter.selects(sack) {
-    sack.heaviest(books.year)
-  } else {
-    0
-  }) - weighings[at].weight
+  shortage_of(books, weighings[at].filter, weighings[at].weight)
 }
 
 spec fn least_total(
@@ -142,12 +142,9 @@ pub fn fit_together(books: Books, weighings: [Weighing], suspect: Source) -> Boo
   claim never panics
   claim result == explains_together(books, weighings, suspect)
 
-  count = weighings.size
-  shortages = [0, 1, 2, 3].map(at => if at < count { weighings[at].shortage(books) } else { 0 })
-  prove every at in 0..4 { shortages[at] == shortage_at(books, weighings, at) }
-  prove every at in 0..4 { 0 <= shortages[at] <= most_lack * books.sacks.size }
+  shortages = shortages_of(books, weighings, suspect)
   lacking = lacking_sacks(books, weighings, suspect)
-  for factors in comparisons(count) {
+  for factors in comparisons(weighings.size) {
     total = total_of(factors, shortages)
     Range { least, most } = total_range(factors, lacking)
     prove least == least_total(books.sacks, books.year, weighings, factors, suspect)
@@ -158,45 +155,107 @@ pub fn fit_together(books: Books, weighings: [Weighing], suspect: Source) -> Boo
   true
 }
 
-// Of the weights in `range`, those that a further weighing could give and still fit together with
+pub spec fn is_in(range: Range?, amount: Int) -> Bool {
+  range is some(ends) and ends.least <= amount <= ends.most
+}
+
+// Of the shortages in `range`, those that a further weighing could show and still fit together with
 // the others. Returns none if there aren't any.
-pub fn weights_that_fit(
+pub fn shortages_that_fit(
   books: Books,
   weighings: [Weighing],
   filter: Filter,
   suspect: Source,
   range: Range,
 ) -> Range? {
-  count = weighings.size
-
-  // The totals are those of a reading of zero, so the real one is still to be taken from them.
-  with_zero = weighings + [Weighing { filter, weight: 0 }]
-  shortages = [0, 1, 2, 3].map(at => if at <= count { with_zero[at].shortage(books) } else { 0 })
-  lacking = lacking_sacks(books, with_zero, suspect)
-  var weights = range
-  for factors in comparisons(count + 1) {
-    total = total_of(factors, shortages)
-    Range { least, most } = total_range(factors, lacking)
-    weights = try narrowed(weights, factors[count], total - most, total - least)
+  proved require weighings.size < most_weighings and explains_each(books, weighings, suspect)
+  proved require range.least <= range.most
+  claim never panics
+  claim if result is some(fitting) { range.least <= fitting.least <= fitting.most <= range.most }
+  claim every weight: Weight {
+    is_in(result, shortage_of(books, filter, weight))
+      == (is_in(range, shortage_of(books, filter, weight))
+        and explains_together(books, weighings + [Weighing { filter, weight }], suspect))
   }
 
-  weights
+  shortages = shortages_of(books, weighings, suspect)
+
+  // What the sacks could lack depends only on which groups they're in, so any weight will do.
+  planned = weighings + [Weighing { filter, weight: 0 }]
+  lacking = lacking_sacks(books, planned, suspect)
+  all = comparisons(planned.size)
+  var fitting = range
+  for done, factors in all {
+    invariant range.least <= fitting.least <= fitting.most <= range.most
+    invariant every weight: Weight {
+      is_in(fitting, shortage_of(books, filter, weight))
+        == (is_in(range, shortage_of(books, filter, weight)) and every earlier in all[..done] {
+          explains(books, weighings + [Weighing { filter, weight }], earlier, suspect)
+        })
+    }
+
+    known = total_of(factors, shortages)
+    factor = factors[weighings.size]
+    Range { least, most } = total_range(factors, lacking)
+    prove least == least_total(books.sacks, books.year, planned, factors, suspect)
+    prove most == most_total(books.sacks, books.year, planned, factors, suspect)
+    prove every weight: Weight {
+      explains(books, weighings + [Weighing { filter, weight }], factors, suspect)
+        == (least <= known + factor * shortage_of(books, filter, weight) <= most)
+    } by {
+      explains_further(books, weighings, Weighing { filter, weight }, factors, suspect)
+    }
+
+    fitting = try narrowed(fitting, factor, least - known, most - known)
+  }
+
+  fitting
 }
 
-// The weights that come to between `least` and `most` when they're counted `factor` times.
-fn narrowed(weights: Range, factor: Factor, least: Int, most: Int) -> Range? {
+// The amounts that come to between `least` and `most` when they're counted `factor` times.
+fn narrowed(amounts: Range, factor: Factor, least: Int, most: Int) -> Range? {
+  claim every amount: Int {
+    is_in(result, amount) == (is_in(amounts, amount) and least <= factor * amount <= most)
+  }
+
   if factor == 0 {
-    return if least <= 0 <= most { weights } else { none }
+    return if least <= 0 <= most { amounts } else { none }
   }
 
   (low, high) = if factor > 0 { (least, most) } else { (-most, -least) }
-  first = max(weights.least, low.ceil_div(factor.abs()))
-  last = min(weights.most, high.floor_div(factor.abs()))
+  first = max(amounts.least, low.ceil_div(factor.abs()))
+  last = min(amounts.most, high.floor_div(factor.abs()))
   if first <= last { Range { least: first, most: last } } else { none }
+}
+
+// A weighing that hasn't been made counts as zero.
+fn shortages_of(books: Books, weighings: [Weighing], suspect: Source) -> List<Weight> {
+  proved require explains_each(books, weighings, suspect)
+  claim never panics
+  claim result.size == most_weighings
+  claim every at in 0..4 { result[at] == shortage_at(books, weighings, at) }
+  claim every at in 0..4 { 0 <= result[at] <= most_lack * books.sacks.size }
+
+  List.filled_by(most_weighings, at => if at < weighings.size {
+    weighings[at].shortage(books)
+  } else {
+    0
+  })
 }
 
 // The sacks that could lack anything if the suspect is guilty, each with its weighings.
 fn lacking_sacks(books: Books, weighings: [Weighing], suspect: Source) -> List<(Groups, Lack)> {
+  claim result.size <= books.sacks.size
+  claim every factors: Comparison {
+    result.sum(((groups, lack)) => least_share(factors, groups, lack))
+      == least_total(books.sacks, books.year, weighings, factors, suspect)
+  }
+
+  claim every factors: Comparison {
+    result.sum(((groups, lack)) => most_share(factors, groups, lack))
+      == most_total(books.sacks, books.year, weighings, factors, suspect)
+  }
+
   books.sacks
     .filter(sack => could_lack(sack, books.year, suspect).most > 0)
     .map(sack => (groups_of(sack, weighings), could_lack(sack, books.year, suspect)))
@@ -211,6 +270,9 @@ fn total_of(factors: Comparison, shortages: [Weight]) -> Weight {
 
 // What these sacks could add up to in the comparison.
 fn total_range(factors: Comparison, lacking: [(Groups, Lack)]) -> Range {
+  claim -8 * most_lack * lacking.size <= result.least <= 8 * most_lack * lacking.size
+  claim -8 * most_lack * lacking.size <= result.most <= 8 * most_lack * lacking.size
+
   Range {
     least: lacking.sum(((groups, lack)) => least_share(factors, groups, lack)),
     most: lacking.sum(((groups, lack)) => most_share(factors, groups, lack)),

@@ -3,7 +3,8 @@ import ./audit { Audit }
 import ./books { Books, Filter }
 import ./cases { CaseNumber, Rank }
 import ./evidence {
-  Weighing, explains_all, is_sure_to_clear_nobody, singles_out, suspects_left, until_solved,
+  Weighing, explains_all, is_sure_to_clear_nobody, no_reading_clears, singles_out, suspects_left,
+  until_solved,
 }
 import ./sources { Facet, Source }
 
@@ -172,7 +173,7 @@ fn Desk.is_warning_due(self) -> Bool {
 pub fn Desk.weigh(edit self) {
   // It weighs just what's selected, or else it costs nothing and the player is told why.
   claim if @is_warning {
-    @audit == old @audit and not old @is_warning
+    @audit == old @audit
   } else if (old self).can_weigh() {
     @audit.weighings.size == old @audit.weighings.size + 1
       and @audit.weighings.last() is some(newest)
@@ -180,6 +181,27 @@ pub fn Desk.weigh(edit self) {
       and newest.weight == @audit.sum_of_sacks(@filter)
   } else {
     @audit == old @audit and not @notice.is_empty()
+  }
+
+  // The warning goes by the books and the notebook alone, so it tells the player nothing new.
+  claim @is_warning
+    == ((old self).can_weigh()
+      and @rank is not :inspector
+      and not old @is_warning
+      and no_reading_clears(@books(), old @audit.weighings, @filter))
+
+  // A weighing that would clear a name is never held up.
+  claim every held_up: Weighing {
+    every name in @books().suspects {
+      if @is_warning
+          and held_up.filter == @filter
+          and held_up.weight == @audit.sum_of_sacks(@filter)
+          and explains_all(@books(), @audit.weighings, name) {
+        explains_all(@books(), @audit.weighings + [held_up], name)
+      }
+    }
+  } by {
+    audit.keeps_suspect(@audit, held_up, name)
   }
 
   claim @filter == old @filter

@@ -1,6 +1,8 @@
 // What follows from the books and the weighings, for someone who doesn't know the culprit.
 import ./books { Books, Filter, Range, Sack, Weight, Year, are_distinct }
-import ./comparisons { explains_together, fit_together, weights_that_fit }
+import ./comparisons {
+  explains_together, fit_together, is_in, most_weighings, shortage_of, shortages_that_fit,
+}
 import ./depot { Depot, is_explained, least_theft, most_theft }
 import ./sources { Source }
 
@@ -102,29 +104,86 @@ pub fn suspects_left(books: Books, weighings: [Weighing]) -> List<Source> {
   left
 }
 
-// The readings of a further weighing that wouldn't clear the suspect, or none if any reading would.
-fn possible_weights(
+// The shortages that a further weighing could show without clearing the suspect, if there are any.
+fn possible_shortages(
   books: Books,
   weighings: [Weighing],
   filter: Filter,
   suspect: Source,
 ) -> Range? {
-  count = books.count(filter, suspect)
-  heaviest = Weighing { filter, weight: 0 }.shortage(books)
-  by_itself = Range {
-    least: heaviest - most_theft * count - books.leeway(filter),
-    most: heaviest - least_theft * count,
+  proved require weighings.size < most_weighings and explains_each(books, weighings, suspect)
+  claim never panics
+  claim if result is some(range) { 0 <= range.least <= range.most }
+  claim every weight: Weight {
+    is_in(result, shortage_of(books, filter, weight))
+      == explains_all(books, weighings + [Weighing { filter, weight }], suspect)
   }
 
-  weights_that_fit(books, weighings, filter, suspect, by_itself)
+  count = books.count(filter, suspect)
+  by_itself = Range { least: least_theft * count, most: most_theft * count + books.leeway(filter) }
+  shortages_that_fit(books, weighings, filter, suspect, by_itself)
+}
+
+// Any reading of the group that would leave one of the suspects would leave them all.
+pub spec fn no_reading_clears(books: Books, weighings: [Weighing], filter: Filter) -> Bool {
+  every weight: Weight {
+    every one in books.suspects {
+      every other in books.suspects {
+        if explains_all(books, weighings, one) and explains_all(books, weighings, other) {
+          explains_all(books, weighings + [Weighing { filter, weight }], one)
+            == explains_all(books, weighings + [Weighing { filter, weight }], other)
+        }
+      }
+    }
+  }
 }
 
 // Whether a further weighing would clear nobody, whatever the scales said. That's when every
 // suspect could give just the same readings. Going by the true one would give the source away.
 pub fn is_sure_to_clear_nobody(books: Books, weighings: [Weighing], filter: Filter) -> Bool {
-  readings = suspects_left(books, weighings)
-    .map(suspect => possible_weights(books, weighings, filter, suspect))
-  readings.all(weights => weights == readings[0])
+  proved require weighings.size < most_weighings
+  proved require any suspect in books.suspects { explains_all(books, weighings, suspect) }
+  claim never panics
+  claim result == no_reading_clears(books, weighings, filter)
+
+  left = suspects_left(books, weighings)
+  ranges = left.map(suspect => possible_shortages(books, weighings, filter, suspect))
+
+  // Each end of one suspect's range is some reading's shortage, so it has to be in the others' too.
+  spec heaviest = shortage_of(books, filter, 0)
+  prove 0 <= heaviest <= 55_00 * books.sacks.size
+  prove every i, one in ranges {
+    every j, other in ranges {
+      if no_reading_clears(books, weighings, filter) and one is some(range) {
+        is_in(other, range.least) and is_in(other, range.most)
+      }
+    }
+  } by {
+    if one is some(range) {
+      keeps_both(books, weighings, filter, left[i], left[j], heaviest - range.least)
+      keeps_both(books, weighings, filter, left[i], left[j], heaviest - range.most)
+    }
+  }
+
+  ranges.all(one => ranges.all(other => one == other))
+}
+
+pub proof fn keeps_both(
+  books: Books,
+  weighings: [Weighing],
+  filter: Filter,
+  one: Source,
+  other: Source,
+  weight: Weight,
+) {
+  require weighings.size < most_weighings, Int.min_value() <= weight <= Int.max_value()
+  require books.suspects.has(one), books.suspects.has(other)
+  require explains_all(books, weighings, one), explains_all(books, weighings, other)
+  claim shortage_of(books, filter, weight) == shortage_of(books, filter, 0) - weight
+  claim if no_reading_clears(books, weighings, filter) {
+    explains_all(books, weighings + [Weighing { filter, weight }], one)
+      == explains_all(books, weighings + [Weighing { filter, weight }], other)
+  }
 }
 
 // The weighings clear everyone else.

@@ -406,15 +406,15 @@ test "a weighing is sure to clear nobody exactly when no possible reading clears
   weighings = follow(earlier, robbed)
   filter = draw_ticks(books.sacks.size, edit rng)
   before = suspects_left(books, weighings)
-  ranges = before.map(suspect => possible_weights(books, weighings, filter, suspect))
+  ranges = before.map(suspect => possible_shortages(books, weighings, filter, suspect))
   var could_clear = false
   for lost in 0..=5_60 * books.group(filter).size {
-    weight = books.booked(filter) - lost
-    after = suspects_left(books, weighings + [Weighing { filter, weight }])
+    further = Weighing { filter, weight: books.booked(filter) - lost }
+    after = suspects_left(books, weighings + [further])
     if not after.is_empty() and after != before { could_clear = true }
     for at, suspect in before {
       expect after.has(suspect)
-        == (ranges[at] is some(range) and range.least <= weight <= range.most)
+        == (ranges[at] is some(range) and range.least <= further.shortage(books) <= range.most)
     }
   }
 

@@ -81,3 +81,36 @@ pub proof fn explains_fewer(books: Books, weighings: [Weighing], suspect: Source
     }
   }
 }
+
+// A further weighing adds its shortage to the total. Its weight doesn't move the total's bounds.
+proof fn explains_further(
+  books: Books,
+  weighings: [Weighing],
+  further: Weighing,
+  factors: Comparison,
+  suspect: Source,
+) {
+  require weighings.size < most_weighings
+
+  spec planned = weighings + [Weighing { filter: further.filter, weight: 0 }]
+  spec made = weighings + [further]
+  spec shortage = shortage_of(books, further.filter, further.weight)
+  claim explains(books, made, factors, suspect)
+    == (least_total(books.sacks, books.year, planned, factors, suspect)
+      <= factors[0] * shortage_at(books, weighings, 0)
+        + factors[1] * shortage_at(books, weighings, 1)
+        + factors[2] * shortage_at(books, weighings, 2)
+        + factors[3] * shortage_at(books, weighings, 3)
+        + factors[weighings.size] * shortage
+      <= most_total(books.sacks, books.year, planned, factors, suspect))
+
+  prove every sack in books.sacks { groups_of(sack, made) == groups_of(sack, planned) }
+  prove least_total(books.sacks, books.year, made, factors, suspect)
+    == least_total(books.sacks, books.year, planned, factors, suspect)
+  prove most_total(books.sacks, books.year, made, factors, suspect)
+    == most_total(books.sacks, books.year, planned, factors, suspect)
+  prove every at in 0..4 {
+    shortage_at(books, made, at)
+      == if at == weighings.size { shortage } else { shortage_at(books, weighings, at) }
+  }
+}
