@@ -104,13 +104,8 @@ proof fn explains_further(
         + factors[weighings.size] * shortage
       <= most_total(books.sacks, books.year, planned, factors, suspect))
 
-  prove every sack in books.sacks { groups_of(sack, made) == groups_of(sack, planned) }
   prove least_total(books.sacks, books.year, made, factors, suspect)
     == least_total(books.sacks, books.year, planned, factors, suspect)
   prove most_total(books.sacks, books.year, made, factors, suspect)
     == most_total(books.sacks, books.year, planned, factors, suspect)
-  prove every at in 0..4 {
-    shortage_at(books, made, at)
-      == if at == weighings.size { shortage } else { shortage_at(books, weighings, at) }
-  }
 }
