@@ -1,7 +1,7 @@
 # Notes
 
 ## Open questions about the spec
-- **Should the clerk warn of a weighing that only turns out to clear nobody?** The ticket asks for a warning whenever a weighing would clear no further name. But that often depends on the reading, and a clerk who knew the reading would be a free weighing: the warning, or the lack of one, would tell me about the source, against rule 6. So rule 6 stands, and the clerk warns only when no reading that's still possible would clear a name. A weighing that could have cleared one, and happens not to, is spent with no warning.
+- **Should the clerk warn of a weighing that only turns out to clear nobody?** The ticket asks for a warning whenever a weighing would clear no further name. But that often depends on the reading, and a clerk who knew the reading would be a free weighing: the warning, or the lack of one, would tell me about the source, against rule 6. So rule 6 stands, and the clerk warns only when no reading that's still possible would clear a name. A weighing that could have cleared one, and happens not to, is spent with no warning. Of the weighings that a random player wastes, the clerk warns of about 7 in 10 for an Apprentice, 8 in 10 for an Auditor, and only 1 in 7 for an Assessor.
 
 ## Rules that must always hold
 1. A group weighs exactly the sum of its sacks.

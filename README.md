@@ -29,6 +29,8 @@ Tick names to select a group of sacks, and weigh it. Then take off the drying. I
 | Inspector | 25 | 3 | stays home |
 | Assessor | 16 | 4 | works out the drying, which is only known as a range |
 
+If a weighing is sure to clear nobody, the clerk warns you, and nothing is spent. Press `w` again to weigh it anyway, or any other key to carry on. The clerk knows only the books and your readings, so a weighing that could clear a name gets no warning, and may still turn out to clear nobody. An Inspector is never warned.
+
 ### The Assessor's damp year
 At `--rank assessor`, spring's sacks have lost 4 to 8% of their booked weight, summer's 4 to 6%, autumn's 3 to 4% and winter's exactly 1%. A season's sacks lean the same way, so a big group doesn't average out. Each kg between a group's least and most drying could hide a robbed sack, so old grain hides a theft and young grain shows it. The line under the selection says how many it could hide, and `d` says so by season.
 
@@ -42,14 +44,16 @@ The notebook gives Drying and Short as ranges. If a group is 0 to 8 kg short, dr
 - Each shed has six stacks of 2 to 12 sacks, and a case's thefts are within 0.2 kg of each other.
 
 **The desk**
-- The desk weighs just the selected sacks, for one weighing. It refuses, at no cost, exactly when the case is closed, the allowance is spent, the group is empty, or those very sacks have been weighed.
+- Unless it refuses or warns, the desk weighs just the selected sacks, for one weighing. It refuses, at no cost, exactly when the case is closed, the allowance is spent, the group is empty, or those very sacks have been weighed.
+- Short of a refusal, it warns exactly when you aren't an Inspector, no warning is showing, and no reading that's still possible would clear a name. That depends on the books and your readings alone, so it gives nothing away.
+- A weighing that would clear a name is never held up by a warning. A warning costs nothing, and asking again while it shows weighs the group. That `w` keeps the warning and other keys drop it is only tested.
 - During a case, only `w` spends a weighing and only `y` makes an accusation. Neither can be taken back, and no key but `y` ends an open case or deals it afresh, short of quitting the program.
 - The desk accuses the name that you were asked about. Only the first accusation counts, there's no verdict before it, and it wins exactly when it names the source.
 - The case gives out a group's true drying and theft only once there's been an accusation, and they add up to its loss.
 - A wrong answer earns no stars. A right one earns one if your weighings left other suspects, two if they left none, and three if there was also a weighing to spare.
 
 **Solving a case**
-- Every case that's dealt can be won within its allowance, whoever is guilty, however much they took and however the grain dried. A walkthrough moves the cursor, ticks and weighs each group of a fixed list, and accuses the one name that's left. It always finishes, the desk refuses none of its weighings, and it names the source.
+- Every case that's dealt can be won within its allowance, whoever is guilty, however much they took and however the grain dried. A walkthrough moves the cursor, ticks and weighs each group of a fixed list, warning or not, and accuses the one name that's left. It always finishes, the desk refuses none of its weighings, and it names the source.
 - The model solution has true weights, leaves just the source, and stops as soon as it does.
 - The clerk's Short runs from Lost less the most Drying, but not below zero, to Lost less the least. The range of robbed sacks takes in just the names that the weighing doesn't clear, and never exceeds the group. The clerk strikes out just the names that the notebook's weighings clear.
 - The robbed sacks that a group could hide are the whole kg between its least and most drying, and no more than it has sacks.
@@ -73,7 +77,7 @@ A case is dealt only if the walkthrough's list has been found, from the books al
 |-|-|
 | sources, books | What the player may read for free, and the filters |
 | depot, audit | The true weights, the allowance and the verdict |
-| evidence, comparisons | What the weighings show, one by one and together |
+| evidence, comparisons | What the weighings show, one by one and together, and what a further one could |
 | planner, cases | The search for a solution, and dealing |
 | desk | What's selected, and what the player can do |
 | walkthrough | The proof that any case can be won at the desk. The game doesn't call it |

@@ -168,6 +168,7 @@ pub fn is_sure_to_clear_nobody(books: Books, weighings: [Weighing], filter: Filt
   ranges.all(one => ranges.all(other => one == other))
 }
 
+// What no_reading_clears says of one reading and two suspects.
 pub proof fn keeps_both(
   books: Books,
   weighings: [Weighing],
