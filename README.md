@@ -37,39 +37,43 @@ At `--rank assessor`, spring's sacks have lost 4 to 8% of their booked weight, s
 The notebook gives Drying and Short as ranges. If a group is 0 to 8 kg short, drying could explain it all, and that only clears the names with more than 8 sacks in it. After the verdict, press a weighing's number to see how much of its loss really was drying, and how much was theft.
 
 ## What's proved
+The proofs cover the game's actions and figures, and not how they're drawn. Of the keys, they say only what's below, and they don't rule out a crash on a screen.
+
+A name is *cleared* if drying, with thefts from its sacks, couldn't explain one of the shortages, or some sum or difference of them. Each shortage may count up to twice in such a sum. That no other reasoning would clear more is only tested.
+
 **The sacks**
 - A weighing gives exactly the sum of the selected sacks, and no sack changes during a case. A sack is selected if its name is ticked in each column that has ticks, and it's within the open stack or sack, if there is one.
 - A sack has dried by exactly 6, 5, 3 or 1% of its booked weight, by its season, or at the Assessor's rank by an amount within its season's range. Beyond that, it lacks 1 to 2 kg if it came through the source, and otherwise nothing.
 - However the sacks dried, the weighings never clear the source, and a weighed group's true drying and theft are within the clerk's ranges.
 - Each shed has six stacks of 2 to 12 sacks, and a case's thefts are within 0.2 kg of each other.
 
-**The desk**
-- Unless it refuses or warns, the desk weighs just the selected sacks, for one weighing. It refuses, at no cost, exactly when the case is closed, the allowance is spent, the group is empty, or those very sacks have been weighed.
-- Short of a refusal, it warns exactly when you aren't an Inspector, no warning is showing, and no reading that's still possible would clear a name. That depends on the books and your readings alone, so it gives nothing away.
-- A weighing that would clear a name is never held up by a warning. A warning costs nothing, and asking again while it shows weighs the group. That `w` keeps the warning and other keys drop it is only tested.
-- During a case, only `w` spends a weighing and only `y` makes an accusation. Neither can be taken back, and no key but `y` ends an open case or deals it afresh, short of quitting the program.
-- The desk accuses the name that you were asked about. Only the first accusation counts, there's no verdict before it, and it wins exactly when it names the source.
-- The case gives out a group's true drying and theft only once there's been an accusation, and they add up to its loss.
+**Weighing and accusing**
+- Unless it's refused or you're warned, a weighing takes just the selected sacks, and costs one from your allowance.
+- A weighing is refused, at no cost, exactly when the case is closed, the allowance is spent, the group is empty, or those very sacks have been weighed.
+- If it isn't refused, the clerk warns you exactly when no reading that's still possible would clear a name, unless you're an Inspector or the warning is already showing. So a weighing that would clear a name is never held up.
+- A warning costs nothing, and gives nothing away, since it depends only on the books and your readings. While it shows, asking again weighs the group. That a second `w` asks again, and any other key drops the warning, is only tested.
+- During a case, only `w` spends a weighing, and only the `y` that confirms an accusation makes one. Neither can be taken back. No key but `y` ends an open case or deals it afresh, short of quitting the program.
+- The name that you confirm is the one that's accused. Only the first accusation counts, there's no verdict before it, and it wins exactly when it names the source.
+- A group's true drying and theft are given out only after an accusation, and they add up to its loss.
 - A wrong answer earns no stars. A right one earns one if your weighings left other suspects, two if they left none, and three if there was also a weighing to spare.
 
 **Solving a case**
-- Every case that's dealt can be won within its allowance, whoever is guilty, however much they took and however the grain dried. A walkthrough moves the cursor, ticks and weighs each group of a fixed list, warning or not, and accuses the one name that's left. It always finishes, the desk refuses none of its weighings, and it names the source.
+- Every case that's dealt can be won within its allowance, whoever is guilty, however much they took and however the grain dried. Each has a fixed list of groups that you can tick and weigh, none of them refused, after which only the source is left. You may have to pass a warning on the way.
 - The model solution has true weights, leaves just the source, and stops as soon as it does.
-- The clerk's Short runs from Lost less the most Drying, but not below zero, to Lost less the least. The range of robbed sacks takes in just the names that the weighing doesn't clear, and never exceeds the group. The clerk strikes out just the names that the notebook's weighings clear.
+- The clerk's Short runs from Lost less the most Drying, but not below zero, to Lost less the least.
+- The clerk's range of robbed sacks never exceeds the group. A name's count of sacks is outside it exactly when that weighing, by itself, clears the name.
+- When the clerk strikes out names, they're just those that the notebook's weighings clear. Which ranks get that help is only tested.
 - The robbed sacks that a group could hide are the whole kg between its least and most drying, and no more than it has sacks.
 
-Here the weighings clear a name if drying and thefts from its sacks couldn't account for one of the shortages, or for some sum or difference of them, with each counted up to twice. That no other reasoning would clear more is only tested.
-
-These proofs stop at the desk's actions and figures, and don't cover how they're drawn. Of the keys, they say only what's above. They don't rule out a crash on a screen.
-
 ## What's checked on every deal
-A case is dealt only if the walkthrough's list has been found, from the books alone. The list has to fit the allowance and tell every pair of suspects apart however the grain dried, and its groups have to be tickable, not empty and all different. It's proved that no case skips this check. That dealing finds a list, and so finishes, is only tested.
+A case is dealt only if its list of groups has been found, from the books alone. The list has to fit the allowance and tell every pair of suspects apart however the grain dried, and its groups have to be tickable, not empty and all different. It's proved that no case skips this check. That dealing finds a list, and so finishes, is only tested.
 
 ## What's only tested
 - **The screen doesn't give away the source or the true drying.** Culprits and dryings that give the same readings give the same screen, colors included, before and after weighings. That's tried at every rank, by random keys and by a tour of the pages. The limits in package.stet also say which modules may weigh, accuse or read the true drying.
 - **No deduction is missed.** On small depots, a name is left exactly when a slow search finds drying, and thefts from its sacks, that give all the readings. That's tried in usual years and in damp ones.
 - **The keys and the screen are enough to win.** A test player solves eight cases of each rank by real keys, with its own sums on the figures that it reads from the screen.
 - **Dealing is fair.** Every suspect is about equally likely to be the source. A damp season's sacks lean the same way, anywhere from low to high, whoever is guilty. Four cases are pinned, to notice a change in what a number deals.
+- Each rank's number of suspects and of weighings.
 - What each key does, drilling down, the receipts, the picture and all the wording.
 
 ## The code
