@@ -450,3 +450,41 @@ test "an Inspector gets no warning" {
   expect screen.contains("8,514.39") and screen.contains("0 weighings left")
   expect not screen.contains(warning)
 }
+
+// Accuses the first name, closes the verdict, and turns to the model solution.
+fn solved(rank: cases.Rank, number: cases.CaseNumber) -> Desk {
+  var desk = Desk.new(rank, number)
+  _ = play(edit desk, "ay\rs")
+  desk
+}
+
+test "case 8's model solution is two weighings, which earn three stars" {
+  var closed = solved(:apprentice, 8)
+  expect closed.weighings().map(step => step.weight) == [2251_52, 851_18]
+  expect play(edit closed, "").text().contains("Selected: North/River, Abbot/Birch, Blue/Green ")
+  second = play(edit closed, "2").text()
+  expect second.contains("Selected: Birch, Green ") and second.contains("2▸Birch, Green ")
+
+  var desk = Desk.new(:apprentice, 8)
+  expect weigh(edit desk, ["North", "River", "Abbot", "Birch", "Blue", "Green"])
+    .contains("2,251.52")
+  expect weigh(edit desk, ["Birch", "Green"]).contains("851.18")
+  move_to(edit desk, :shed(:north))
+  expect play(edit desk, "ay").text().contains("★★★  Proved beyond doubt, with 2 weighings to")
+}
+
+test "at every rank, the model solution leaves out what's sure to clear nobody" {
+  (rank, number, weights, source): (cases.Rank, Int, List<Int>, Str) = each(
+    (:apprentice, 8653, [2003_62, 1398_40], "Green"),
+    (:auditor, 4423, [3847_16, 3606_15], "Black"),
+    (:assessor, 42, [984_14, 810_21], "North"),
+    (:inspector, 56, [3387_98, 2751_21], "Autumn"),
+    (:inspector, 12, [3225_49, 1515_43, 3224_64], "Black"),
+  )
+
+  var desk = solved(rank, number)
+  expect desk.weighings().map(step => step.weight) == weights
+  screen = play(edit desk, "").text()
+  expect weights.all(weight => screen.contains(wording.exact_kilos(weight)))
+  expect screen.count("×") == desk.books().suspects.size - 1 and screen.contains("] {source}")
+}
