@@ -10,4 +10,4 @@ limits src/main.stet
   only src/view, src/walkthrough may use src/desk.Desk.weigh
   only src/dialogs, src/walkthrough may use src/desk.Desk.accuse
   only src/walkthrough may use src/audit.Audit.method
-  nobody may use src/walkthrough.play
+  nobody may use src/walkthrough.play, src/walkthrough.replay

@@ -3,8 +3,8 @@ import ./audit { Audit }
 import ./books { Books, Filter }
 import ./cases { CaseNumber, Rank }
 import ./evidence {
-  Weighing, explains_all, is_sure_to_clear_nobody, no_reading_clears, singles_out, suspects_left,
-  until_solved,
+  Weighing, explains_all, is_playable, is_sure_to_clear_nobody, no_reading_clears, singles_out,
+  suspects_left, until_solved, wastes_none,
 }
 import ./sources { Facet, Source }
 
@@ -66,6 +66,11 @@ pub fn Desk.weighings(self) -> List<Weighing> {
 
   claim if @is_showing_solution and not result.is_empty() {
     not singles_out(@books(), result[..result.size - 1], @audit.culprit())
+  }
+
+  // Whoever copies the model solution can tick and weigh each group, and could learn from each.
+  claim if @is_showing_solution {
+    is_playable(@books(), result.map(step => step.filter)) and wastes_none(@books(), result)
   }
 
   claim result.size <= @audit.allowance and explains_all(@books(), result, @audit.culprit())

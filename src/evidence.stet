@@ -187,6 +187,13 @@ pub proof fn keeps_both(
   }
 }
 
+// Each weighing could have cleared a name, given those before it.
+pub spec fn wastes_none(books: Books, weighings: [Weighing]) -> Bool {
+  every at, weighing in weighings {
+    not no_reading_clears(books, weighings[..at], weighing.filter)
+  }
+}
+
 // The weighings clear everyone else.
 pub spec fn singles_out(books: Books, weighings: [Weighing], culprit: Source) -> Bool {
   every suspect in books.suspects {

@@ -69,3 +69,21 @@ pub fn play(edit desk: Desk) {
   move_to(edit desk, name)
   desk.accuse(desk.name_at_cursor())
 }
+
+// Copies a closed case's model solution in a fresh game of that case. There's only one w for each
+// weighing, so a warning or a refusal would leave that weighing out of the notebook.
+pub fn replay(edit desk: Desk, closed: Desk) {
+  proved require closed.is_showing_solution and desk.audit.is_same_case(closed.audit)
+  require desk.audit.weighings.is_empty() and not desk.is_closed() and not desk.is_warning
+  claim never panics
+  claim desk.audit.weighings == closed.weighings()
+  claim desk.audit.suspects_left() == [closed.audit.culprit()]
+
+  steps = closed.weighings()
+  for at, step in steps {
+    invariant desk.audit.weighings == steps[..at]
+
+    select(edit desk, step.filter)
+    desk.weigh()
+  }
+}

@@ -9,6 +9,19 @@ test "the walkthrough wins a dealt case" (number: cases.CaseNumber) {
   expect desk.audit.verdict()?.is_won == true
 }
 
+test "a model solution is played afresh with no warning or refusal, and leaves just the source" (
+  rank: Rank,
+  number: cases.CaseNumber,
+) {
+  set_time_limit(120s)
+  var desk = Desk.new(rank, number), closed = copy desk
+  closed.accuse(:cart(:red))
+  closed.toggle_solution()
+  replay(edit desk, closed)
+  expect desk.audit.weighings == closed.weighings() and desk.notice.is_empty()
+  expect desk.audit.suspects_left() == [(closed.audit.verdict() else panic("it's closed")).culprit]
+}
+
 test "the cursor reaches every name, at every rank" {
   var desk = Desk.new(each(Rank.all), 3)
   for name in desk.books().suspects.reversed() {
