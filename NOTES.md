@@ -13,6 +13,7 @@
 7. A rank and a number deal the same case in every version, since players pass them on.
 8. A weighing that would clear a name is never held up by a warning.
 9. A warning costs nothing, and pressing `w` again weighs just the selected sacks, for one weighing.
+10. If I play a model solution afresh, I'm never warned or refused, and only the source is left.
 
 ## Other rules
 - A receipt is one delivery, kept as one stack of 2 to 12 sacks. Each sack is booked at 45 to 55 kg, and each shed has six stacks.
@@ -31,7 +32,8 @@
 - The thief's habit isn't evidence. Nor is a season's lean, or that drying comes in whole hundredths.
 - You may go on reading the books after the last weighing, and then accuse.
 - A right answer earns one star if the player's weighings left other suspects, two if they left none, and three if there was also a weighing to spare.
-- Once a case is closed, every rank has the clerk, and the picture marks the short stacks. The model solution stops as soon as one suspect is left.
+- Once a case is closed, every rank has the clerk, and the picture marks the short stacks.
+- At every rank, the model solution is the sequence of rule 4, in order, without each weighing that's sure to clear nobody given those shown above it. So it stops as soon as one suspect is left. A weighing that only turns out to clear nobody stays.
 - Once an Assessor's case is closed, selecting a weighed group shows how much of its loss really was drying, and how much was theft. The notebook keeps its ranges.
 - `--case` without `--rank` starts an Apprentice case. A random case has a number from 1 to 9999.
 - Nothing is saved. Leaving an open case asks first, but Ctrl-C doesn't, and exits with 130.

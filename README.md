@@ -59,7 +59,7 @@ A name is *cleared* if drying, with thefts from its sacks, couldn't explain one 
 
 **Solving a case**
 - Every case that's dealt can be won within its allowance, whoever is guilty, however much they took and however the grain dried. Each has a fixed list of groups that you can tick and weigh, none of them refused, after which only the source is left. You may have to pass a warning on the way.
-- The model solution has true weights, leaves just the source, and stops as soon as it does.
+- The model solution has true weights, leaves just the source, and stops as soon as it does. None of its weighings is sure to clear nobody, given those above it, and if you play it afresh you're never warned or refused. That it keeps the list's other weighings, in their order, is only tested.
 - The clerk's Short runs from Lost less the most Drying, but not below zero, to Lost less the least.
 - The clerk's range of robbed sacks never exceeds the group. A name's count of sacks is outside it exactly when that weighing, by itself, clears the name.
 - When the clerk strikes out names, they're just those that the notebook's weighings clear. Which ranks get that help is only tested.
@@ -84,5 +84,5 @@ A case is dealt only if its list of groups has been found, from the books alone.
 | evidence, comparisons | What the weighings show, one by one and together, and what a further one could |
 | planner, cases | The search for a solution, and dealing |
 | desk | What's selected, and what the player can do |
-| walkthrough | The proof that any case can be won at the desk. The game doesn't call it |
+| walkthrough | The proofs that any case can be won at the desk, and its model solution played there. The game doesn't call it |
 | main, app, view and the rest | The screens and their keys |

@@ -137,6 +137,14 @@ pub fn Audit.verdict(self) -> Verdict? {
       and every step in verdict.solution { step.weight == @depot.sum_of_sacks(step.filter) }
   }
 
+  // The player could make those weighings, and each innocent name is cleared by a single one.
+  claim if result is some(verdict) {
+    is_playable(@depot.books, verdict.solution.map(step => step.filter))
+      and every name in @depot.books.suspects {
+        evidence.explains_each(@depot.books, verdict.solution, name) == (name == @depot.culprit)
+      }
+  }
+
   accused = try @accused
   culprit = @depot.culprit
   Verdict { accused, culprit, is_won: accused == culprit, solution: follow(@method, @depot) }

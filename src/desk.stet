@@ -4,7 +4,7 @@ import ./books { Books, Filter }
 import ./cases { CaseNumber, Rank }
 import ./evidence {
   Weighing, explains_all, is_playable, is_sure_to_clear_nobody, no_reading_clears, singles_out,
-  suspects_left, until_solved, wastes_none,
+  suspects_left, without_waste, wastes_none,
 }
 import ./sources { Facet, Source }
 
@@ -20,8 +20,8 @@ pub type Desk {
   pub notice: Text = "",
   // Whether the clerk has just held up a weighing, which the next w makes anyway.
   pub is_warning: Bool = false,
-  // Whether the notebook has the model solution, which it only can once the case is closed.
-  pub readonly is_showing_solution: Bool = false,
+  // The model solution, while the notebook has it. It's too slow to work out on every redraw.
+  solution: List<Weighing>? = none,
   // The names that the player has struck out by hand.
   pencilled: List<Source> = [],
   // Whether the books are open at the receipts, and not at the names.
@@ -35,9 +35,21 @@ pub type Desk {
   // The cursor is always on a name.
   claim @column < Facet.all.size and @row < @audit.books().suspects_in(Facet.all[@column]).size
   claim @audit.allowance == @rank.allowance
-  claim if @is_showing_solution { @audit.accused is not none }
+  claim if @solution is some(steps) { @audit.accused is not none and is_model_of(steps, @audit) }
   // Whatever the player does, it's the same case, and no weighing or accusation is taken back.
   claim every method { @audit.carries_on(old @audit) }
+
+// They're true weighings that stop as soon as just the culprit is left. Whoever copies them can
+// tick and weigh each group, and could learn from each.
+spec fn is_model_of(steps: [Weighing], audit: Audit) -> Bool {
+  steps.size <= audit.allowance
+    and (every step in steps { step.weight == audit.sum_of_sacks(step.filter) })
+    and singles_out(audit.books(), steps, audit.culprit())
+    and (steps.is_empty()
+      or not singles_out(audit.books(), steps[..steps.size - 1], audit.culprit()))
+    and is_playable(audit.books(), steps.map(step => step.filter))
+    and wastes_none(audit.books(), steps)
+}
 
 pub fn Desk.new(rank: Rank, number: CaseNumber) -> Desk {
   claim result.rank == rank and result.number == number
@@ -55,30 +67,21 @@ pub fn Desk.is_drying_worked_out(self) -> Bool { @rank.is_drying_worked_out or @
 
 pub fn Desk.are_names_struck(self) -> Bool { @rank.are_names_struck or @is_closed() }
 
-// The weighings in the notebook. The model solution stops as soon as one suspect is left.
+pub fn Desk.is_showing_solution(self) -> Bool { @solution is not none }
+
+// The weighings in the notebook.
 pub fn Desk.weighings(self) -> List<Weighing> {
   claim never panics
-  claim if @is_showing_solution {
-    singles_out(@books(), result, @audit.culprit())
+  claim if @is_showing_solution() {
+    is_model_of(result, @audit)
   } else {
     result == @audit.weighings
-  }
-
-  claim if @is_showing_solution and not result.is_empty() {
-    not singles_out(@books(), result[..result.size - 1], @audit.culprit())
-  }
-
-  // Whoever copies the model solution can tick and weigh each group, and could learn from each.
-  claim if @is_showing_solution {
-    is_playable(@books(), result.map(step => step.filter)) and wastes_none(@books(), result)
   }
 
   claim result.size <= @audit.allowance and explains_all(@books(), result, @audit.culprit())
   claim every weighing in result { weighing.weight == @audit.sum_of_sacks(weighing.filter) }
 
-  if not @is_showing_solution { return @audit.weighings }
-  verdict = @audit.verdict() else panic("the solution is only shown for a closed case")
-  until_solved(@books(), verdict.solution)
+  @solution else @audit.weighings
 }
 
 pub fn Desk.names_in_column(self) -> List<Source> { @books().suspects_in(Facet.all[@column]) }
@@ -276,6 +279,11 @@ pub fn Desk.accuse(edit self, suspect: Source) {
 pub fn Desk.toggle_solution(edit self) {
   claim @audit == old @audit
 
-  @is_showing_solution = @is_closed() and not @is_showing_solution
+  @solution = if @solution is none and @audit.verdict() is some(verdict) {
+    without_waste(@books(), verdict.solution)
+  } else {
+    none
+  }
+
   if @weighings().first() is some(first) { @recall(first) }
 }

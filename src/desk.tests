@@ -199,6 +199,21 @@ test "the model solution can be ticked and weighed, and it wins whoever is guilt
   }
 }
 
+// A weighing that only turns out to clear nobody gets no warning, so it stays.
+test "the model solution is the method, without just the weighings that the clerk warns against" {
+  set_time_limit(120s)
+  var desk = Desk.new(each(:apprentice, :auditor, :assessor), each(1..=20)), closed = copy desk
+  for filter in closed.audit.method() {
+    desk.filter = filter
+    desk.is_warning = false
+    desk.weigh()
+  }
+
+  closed.accuse(:cart(:red))
+  closed.toggle_solution()
+  expect closed.weighings() == desk.audit.weighings
+}
+
 test "an Assessor's method leaves just the source, at the extremes of theft and drying" {
   set_time_limit(120s)
   dealt = Desk.new(:assessor, each(1..=5))
@@ -277,13 +292,13 @@ test "after the verdict, and not before, an Assessor sees a weighing's true dryi
   expect closed.contains("weighing 1 lost 28.50 kg to drying and 12.00 kg to theft.")
   expect closed.contains("22.00–33.00") and closed.contains("7.50–18.50")
 
-  // The model solution weighs Winter, and then Abbot's 4 sacks from Autumn.
+  // The model solution weighs Winter, and then Birch's 2 sacks from Autumn.
   expect press(edit session, edit desk, "s")
     .text()
     .contains("1 lost 5.00 kg to drying and 0.00 kg to")
   expect press(edit session, edit desk, "2")
     .text()
-    .contains("2 lost 7.00 kg to drying and 6.00 kg to")
+    .contains("2 lost 3.50 kg to drying and 0.00 kg to")
   expect press(edit session, edit desk, "c").text().contains("number to see its true drying")
 }
 

@@ -333,38 +333,108 @@ pub fn follow(method: [Filter], depot: Depot) -> List<Weighing> {
     }
   }
 
+  // Each of the others is cleared by a single weighing.
+  claim if is_complete(depot.books, method) {
+    every suspect in depot.books.suspects {
+      explains_each(depot.books, result, suspect) == (suspect == depot.culprit)
+    }
+  }
+
   weighings = method.map(filter => Weighing { filter, weight: depot.weigh(filter) })
   proof comparisons.culprit_explains(depot, weighings)
   weighings
 }
 
-// The first of these weighings, up to the one that leaves a single suspect.
-pub fn until_solved(books: Books, weighings: [Weighing]) -> List<Weighing> {
+// These weighings, without each that's sure to clear nobody after those that are kept. Once a
+// single suspect is left, that's all the rest.
+pub fn without_waste(books: Books, weighings: [Weighing]) -> List<Weighing> {
+  proved require weighings.size <= most_weighings
   proved require any suspect in books.suspects { explains_all(books, weighings, suspect) }
   claim never panics
-  claim result.is_prefix_of(weighings)
-  claim every culprit in books.suspects {
-    if singles_out(books, weighings, culprit) { singles_out(books, result, culprit) }
+  claim result.size <= weighings.size and every step in result { weighings.has(step) }
+  claim wastes_none(books, result)
+  claim if is_playable(books, weighings.map(step => step.filter)) {
+    is_playable(books, result.map(step => step.filter))
   }
 
-  // It doesn't go on after that.
-  claim every culprit in books.suspects {
-    if books.is_well_listed() and not result.is_empty() {
-      not singles_out(books, result[..result.size - 1], culprit)
+  // It clears nobody new, and still clears each name that one of the weighings does by itself.
+  claim every suspect in books.suspects {
+    if explains_all(books, weighings, suspect) { explains_all(books, result, suspect) }
+  }
+
+  claim every suspect in books.suspects {
+    if explains_all(books, result, suspect) { explains_each(books, weighings, suspect) }
+  }
+
+  var kept = List<Weighing>()
+  for at, weighing in weighings {
+    invariant kept.size <= at and every step in kept { weighings[..at].has(step) }
+    invariant wastes_none(books, kept)
+    invariant if is_playable(books, weighings.map(step => step.filter)) {
+      is_playable(books, kept.map(step => step.filter))
     }
-  }
 
-  for count in 0..weighings.size {
-    prove every suspect in books.suspects {
+    invariant every suspect in books.suspects {
       if explains_all(books, weighings, suspect) {
-        explains_all(books, weighings[..count], suspect)
+        explains_all(books, kept + weighings[at..], suspect)
       }
-    } by {
-      comparisons.explains_fewer(books, weighings, suspect, count)
     }
 
-    if suspects_left(books, weighings[..count]).size <= 1 { return weighings[..count] }
+    invariant every suspect in books.suspects {
+      if explains_all(books, kept, suspect) { explains_each(books, weighings[..at], suspect) }
+    }
+
+    proof keep_or_leave(books, kept, weighings[at..])
+    prove weighings[at..][1..] == weighings[at + 1..]
+    if not is_sure_to_clear_nobody(books, kept, weighing.filter) { kept.push(weighing) }
   }
 
-  weighings
+  kept
+}
+
+// What follows for the suspects, whether the first of the remaining weighings is kept or left out.
+proof fn keep_or_leave(books: Books, kept: [Weighing], rest: [Weighing]) {
+  require not rest.is_empty(), kept.size + rest.size <= most_weighings
+
+  spec all = kept + rest
+  spec next = rest[0]
+  claim every suspect in books.suspects {
+    if explains_all(books, all, suspect) {
+      explains_all(books, kept, suspect)
+        and explains_all(books, kept + [next], suspect)
+        and explains_all(books, kept + rest[1..], suspect)
+    }
+  } by {
+    if explains_all(books, all, suspect) {
+      comparisons.explains_fewer(books, all, suspect, kept.size)
+      comparisons.explains_fewer(books, all, suspect, kept.size + 1)
+      comparisons.explains_without(books, all, suspect, kept.size)
+      prove all[..kept.size] == kept and all[..kept.size + 1] == kept + [next]
+      prove all[..kept.size] + all[kept.size + 1..] == kept + rest[1..]
+    }
+  }
+
+  claim every suspect in books.suspects {
+    if explains_all(books, kept + [next], suspect) { explains_all(books, kept, suspect) }
+  } by {
+    if explains_all(books, kept + [next], suspect) {
+      comparisons.explains_fewer(books, kept + [next], suspect, kept.size)
+    }
+  }
+
+  // If it's sure to clear nobody, and it fits one suspect, then it fits them all.
+  claim every one in books.suspects {
+    every other in books.suspects {
+      if no_reading_clears(books, kept, next.filter)
+          and explains_all(books, all, one)
+          and explains_all(books, kept, other) {
+        is_explained(books, next.filter, other, next.weight)
+      }
+    }
+  } by {
+    if explains_all(books, all, one) and explains_all(books, kept, other) {
+      keeps_both(books, kept, next.filter, one, other, next.weight)
+      prove next == Weighing { filter: next.filter, weight: next.weight }
+    }
+  }
 }

@@ -151,7 +151,16 @@ test "a solution stops at the weighing that leaves one suspect" {
   (culprit, needed) =
     each((Source.season(:winter), 4), (Source.supplier(:birch), 3), (Source.shed(:north), 2))
   weighings = follow(small_method(), robbed_depot(small_books(), culprit, [1_50; 7]))
-  expect until_solved(small_books(), weighings) == weighings[..needed]
+  expect without_waste(small_books(), weighings) == weighings[..needed]
+}
+
+test "a solution keeps a weighing that only turns out to clear nobody" {
+  var books = small_books()
+  books.suspects = [:supplier(:abbot), :supplier(:birch)]
+  method = [ticking([:shed(:north)]), Filter { scope: :stack(1) }]
+  weighings = follow(method, robbed_depot(books, :supplier(:birch), [2_00; 7]))
+  expect suspects_left(books, weighings[..1]) == books.suspects
+  expect without_waste(books, weighings) == weighings
 }
 
 // Which of four weighings a sack is in.

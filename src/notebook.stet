@@ -12,7 +12,12 @@ pub fn show(edit desk: Desk) {
   claim desk.audit == old desk.audit
 
   weighings = desk.weighings()
-  title = if desk.is_showing_solution { "A model solution, in kg" } else { "Your weighings, in kg" }
+  title = if desk.is_showing_solution() {
+    "A model solution, in kg"
+  } else {
+    "Your weighings, in kg"
+  }
+
   ui.panel(title, padding: (1, 0), border_style: faint, () => {
     headings(desk)
     selected = desk.find_selection()

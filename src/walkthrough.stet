@@ -1,5 +1,5 @@
-// Wins any case with only the moves that the keys make. The game never calls this. It's here to be
-// proved, since a case that's solvable on paper might not be at the desk.
+// Solves any case with only the moves that the keys make. The game never calls this. It's here to
+// be proved, since a case that's solvable on paper might not be at the desk.
 import ./books { Filter }
 import ./desk { Desk }
 import ./evidence { is_tickable }
@@ -73,7 +73,7 @@ pub fn play(edit desk: Desk) {
 // Copies a closed case's model solution in a fresh game of that case. There's only one w for each
 // weighing, so a warning or a refusal would leave that weighing out of the notebook.
 pub fn replay(edit desk: Desk, closed: Desk) {
-  proved require closed.is_showing_solution and desk.audit.is_same_case(closed.audit)
+  proved require closed.is_showing_solution() and desk.audit.is_same_case(closed.audit)
   require desk.audit.weighings.is_empty() and not desk.is_closed() and not desk.is_warning
   claim never panics
   claim desk.audit.weighings == closed.weighings()

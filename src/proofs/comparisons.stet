@@ -82,6 +82,40 @@ pub proof fn explains_fewer(books: Books, weighings: [Weighing], suspect: Source
   }
 }
 
+// Leaving out a weighing clears nobody, since a comparison could have given it a factor of zero.
+pub proof fn explains_without(books: Books, weighings: [Weighing], suspect: Source, gap: Int) {
+  require 0 <= gap < weighings.size <= most_weighings, explains_together(books, weighings, suspect)
+  claim explains_together(books, weighings[..gap] + weighings[gap + 1..], suspect)
+
+  fewer = weighings[..gap] + weighings[gap + 1..]
+  prove every factors: Comparison {
+    if is_among(factors, fewer.size) { explains(books, fewer, factors, suspect) }
+  } by {
+    spread: Comparison = match gap {
+      0 => [0, factors[0], factors[1], factors[2]]
+      1 => [factors[0], 0, factors[1], factors[2]]
+      2 => [factors[0], factors[1], 0, factors[2]]
+      else => [factors[0], factors[1], factors[2], 0]
+    }
+
+    prove is_among(spread, weighings.size)
+    prove explains(books, weighings, spread, suspect)
+    prove every sack in books.sacks {
+      times_counted(factors, groups_of(sack, fewer))
+        == times_counted(spread, groups_of(sack, weighings))
+    }
+
+    prove least_total(books.sacks, books.year, fewer, factors, suspect)
+      == least_total(books.sacks, books.year, weighings, spread, suspect)
+    prove most_total(books.sacks, books.year, fewer, factors, suspect)
+      == most_total(books.sacks, books.year, weighings, spread, suspect)
+    prove every at in 0..4 {
+      shortage_at(books, fewer, at)
+        == shortage_at(books, weighings, if at < gap { at } else { at + 1 })
+    }
+  }
+}
+
 // A further weighing adds its shortage to the total. Its weight doesn't move the total's bounds.
 proof fn explains_further(
   books: Books,
