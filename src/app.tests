@@ -70,14 +70,72 @@ test "a terminal that's too small takes no keys, and the case waits" {
   expect render(edit session, edit game).text() == before
 }
 
-test "on a terminal that's too small, q quits even an open case" {
-  var game = App.new(), session = ui.Session.new((80, 24))
-  session.send_keys("\r")
-  _ = render(edit session, edit game)
-  session.resize((79, 24))
-  session.send_keys("q")
-  _ = render(edit session, edit game)
-  expect session.has_quit()
+type Game { app: App = App.new(), session: ui.Session = ui.Session.new((80, 24)) }
+
+fn Game.at_case_2() -> Game {
+  var game = Game {}
+  game.app.start_case(:apprentice, 2)
+  game
+}
+
+fn Game.press(edit self, keys: Str) -> Text {
+  @session.send_keys(keys, uses_alt: false)
+  words_of(render(edit @session, edit @app).text())
+}
+
+fn Game.resize(edit self, columns: Int, rows: Int = 24) -> Text {
+  @session.resize((columns, rows))
+  @press("")
+}
+
+const question = "Give up this case? It isn't saved."
+
+test "on a terminal that's too small, q asks first, and n leaves the case with its warning" {
+  var game = Game.at_case_2()
+  warned = game.press(" wcllk w")
+  expect warned.contains("Press w again") and warned.contains("3 weighings left")
+  _ = game.resize(70)
+  expect game.press("jq").contains("{question} Press y to quit, or n or Escape to keep it.")
+  expect game.press(each("", "q", "w", "j", "\r", "Y")).contains(question)
+  expect game.press(each("n", "\x1b")).contains("needs a terminal")
+  expect game.resize(80) == warned and game.press("w").contains("2,147.31")
+
+  _ = game.resize(70)
+  expect game.press("q").contains(question) and not game.session.has_quit()
+  _ = game.press("y")
+  expect game.session.has_quit()
+}
+
+test "enlarging the terminal drops the question, and leaves an open box as it was" {
+  var game = Game.at_case_2()
+  accusing = game.press("a")
+  expect accusing.contains("Do you accuse the North shed?")
+    and accusing.contains("4 weighings left")
+  too_small = game.resize(70)
+  expect game.press("y") == too_small and game.press("q").contains(question)
+  expect game.resize(79).contains(question)
+  expect game.resize(80) == accusing and game.resize(70) == too_small
+  _ = game.resize(80)
+  expect game.press("y").contains("The verdict") and not game.session.has_quit()
+
+  _ = game.resize(70)
+  _ = game.press("q")
+  expect game.session.has_quit()
+}
+
+test "a y doesn't answer a question that the small terminal hides" {
+  var game = Game.at_case_2()
+  leaving = game.press("q")
+  expect not game.resize(80, 23).contains(question)
+  _ = game.press(each("y", "qny"))
+  expect game.resize(80) == leaving and not game.session.has_quit()
+}
+
+test "on a terminal that's too small, q quits the title screen at once" {
+  var game = Game {}
+  _ = game.resize(70)
+  _ = game.press("q")
+  expect game.session.has_quit()
 }
 
 test "the next case is at the same rank" {
