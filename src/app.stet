@@ -29,6 +29,11 @@ pub fn show(edit app: App) {
         and (after.audit == before.audit or ui.is_pressed(:char('w')) returned true))
   }
 
+  // Quitting the program would end it too.
+  claim if old app.desk is some(before) and not before.is_closed() {
+    ui.quit never called or ui.is_pressed(:char('y')) returned true
+  }
+
   ui.with_size((columns, rows) => {
     if columns < least_columns or rows < least_rows {
       ui.text(

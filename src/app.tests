@@ -138,6 +138,46 @@ test "on a terminal that's too small, q quits the title screen at once" {
   expect game.session.has_quit()
 }
 
+// There are few keys, so that they often make a question and its answer.
+table Press | bytes: Str {
+  leave     | "q"
+  yes       | "y"
+  no        | "n"
+  back      | "\x1b"
+  open      | "\r"
+  weigh     | "w"
+  help      | "?"
+}
+
+table Window | columns: Int | rows: Int {
+  least      | 80           | 24
+  narrow     | 79           | 24
+  low        | 80           | 23
+  tiny       | 20           | 6
+  large      | 120          | 40
+}
+
+type Step = press(Press) | resize(Window)
+
+test "at any size, an open case is given up exactly by a y to the question" (
+  start: Window,
+  steps: List<Step>,
+) {
+  set_time_limit(120s)
+  var game = Game.at_case_2()
+  var screen = game.resize(start.columns, start.rows)
+  for step in steps {
+    is_agreed = step is :press(:yes) and screen.contains(question)
+    screen = match step {
+      :press(key) => game.press(key.bytes)
+      :resize(window) => game.resize(window.columns, window.rows)
+    }
+
+    expect (game.session.has_quit() or game.app.desk is none) == is_agreed
+    if is_agreed { return }
+  }
+}
+
 test "the next case is at the same rank" {
   expect screen_after("j\ray\rn").contains("Auditor, case")
 }
