@@ -14,6 +14,7 @@
 8. A weighing that would clear a name is never held up by a warning.
 9. A warning costs nothing, and pressing `w` again weighs just the selected sacks, for one weighing.
 10. If I play a model solution afresh, I'm never warned or refused, and only the source is left.
+11. Nothing but a `y` to the question, or Ctrl-C, gives up an open case by a key, whatever the terminal's size.
 
 ## Other rules
 - A receipt is one delivery, kept as one stack of 2 to 12 sacks. Each sack is booked at 45 to 55 kg, and each shed has six stacks.
@@ -27,7 +28,7 @@
 - A column with no ticks selects everything. Changing a tick closes any open stack or sack.
 - Weighing an empty group, or exactly the sacks of an earlier weighing, is refused and costs nothing.
 - At every rank but the Inspector's, the first `w` only warns if the weighing is sure to clear nobody, whatever the scales say. The clerk goes by the books and the readings so far, and not by names struck out by hand. Every refusal comes before the warning.
-- The warning lasts for one key. If that's `w`, the group is weighed. Any other key drops the warning and does its usual job.
+- The warning lasts for one key. If that's `w`, the group is weighed. Any other key drops the warning and does its usual job, unless the terminal is too small.
 - A name is cleared when no drying within the ranges, with thefts of 1 to 2 kg from its sacks, would give all the readings together. A sack dried the same in every weighing. The clerk, the warning, the stars and the model solution all go by that.
 - The thief's habit isn't evidence. Nor is a season's lean, or that drying comes in whole hundredths.
 - You may go on reading the books after the last weighing, and then accuse.
@@ -37,5 +38,5 @@
 - Once an Assessor's case is closed, selecting a weighed group shows how much of its loss really was drying, and how much was theft. The notebook keeps its ranges.
 - `--case` without `--rank` starts an Apprentice case. A random case has a number from 1 to 9999.
 - Nothing is saved. Leaving an open case asks first, but Ctrl-C doesn't, and exits with 130.
-- On a terminal that's too small, the case waits, and `q` quits the program.
+- On a terminal that's too small, the case waits, with any warning or open box, and only `q` does anything. With a case open it asks first, and `y` quits the program. `n`, Escape or enlarging the terminal to 80 by 24 or more drops the question, and other keys leave it showing. On the title screen or with a closed case, `q` quits at once.
 - Among the stacks or sacks, `a` turns back to the names, since only a name can be accused.

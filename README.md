@@ -52,7 +52,7 @@ A name is *cleared* if drying, with thefts from its sacks, couldn't explain one 
 - A weighing is refused, at no cost, exactly when the case is closed, the allowance is spent, the group is empty, or those very sacks have been weighed.
 - If it isn't refused, the clerk warns you exactly when no reading that's still possible would clear a name, unless you're an Inspector or the warning is already showing. So a weighing that would clear a name is never held up.
 - A warning costs nothing, and gives nothing away, since it depends only on the books and your readings. While it shows, asking again weighs the group. That a second `w` asks again, and any other key drops the warning, is only tested.
-- During a case, only `w` spends a weighing, and only the `y` that confirms an accusation makes one. Neither can be taken back. No key but `y` ends an open case or deals it afresh, short of quitting the program.
+- During a case, only `w` spends a weighing, and only the `y` that confirms an accusation makes one. Neither can be taken back. At any size of terminal, no key but `y` or Ctrl-C ends an open case, deals it afresh or quits the program while it's open. That the `y` has to answer a question on the screen is only tested.
 - The name that you confirm is the one that's accused. Only the first accusation counts, there's no verdict before it, and it wins exactly when it names the source.
 - A group's true drying and theft are given out only after an accusation, and they add up to its loss.
 - A wrong answer earns no stars. A right one earns one if your weighings left other suspects, two if they left none, and three if there was also a weighing to spare.

@@ -2,6 +2,7 @@
 import extra/term_ui as ui
 import ./cases { CaseNumber, Rank }
 import ./desk { Desk }
+import ./dialogs
 import ./rules
 import ./styles { accent, faint }
 import ./view
@@ -9,7 +10,13 @@ import ./view
 const least_columns = 80
 const least_rows = 24
 
-pub type App { rank: Rank = :apprentice, desk: Desk? = none }
+pub type App {
+  rank: Rank = :apprentice,
+  desk: Desk? = none,
+  // Whether a terminal that's too small is asking about giving up the case. It isn't one of the
+  // desk's boxes, since one of those may be waiting too.
+  is_asking_to_quit: Bool = false,
+}
 
 pub fn App.new() -> App { App {} }
 
@@ -35,12 +42,9 @@ pub fn show(edit app: App) {
   }
 
   ui.with_size((columns, rows) => {
-    if columns < least_columns or rows < least_rows {
-      ui.text(
-        "This game needs a terminal of {least_columns} by {least_rows}. Enlarge it, or press q to quit."
-      )
-      if ui.is_pressed(:char('q')) { ui.quit() }
-    } else if edit app.desk is some(desk) {
+    if columns < least_columns or rows < least_rows { return too_small_screen(edit app) }
+    app.is_asking_to_quit = false
+    if edit app.desk is some(desk) {
       match view.show(edit desk) {
         :stay => {}
         :next_case => app.start_case(app.rank)
@@ -50,6 +54,22 @@ pub fn show(edit app: App) {
       title_screen(edit app)
     }
   })
+}
+
+fn too_small_screen(edit app: App) {
+  if app.is_asking_to_quit {
+    ui.text("{dialogs.leaving_question} Press y to quit, or n or Escape to keep it.")
+    if ui.is_pressed(:char('y')) { ui.quit() }
+    if ui.is_pressed(:char('n')) or ui.is_pressed(:escape) { app.is_asking_to_quit = false }
+  } else {
+    ui.text(
+      "This game needs a terminal of {least_columns} by {least_rows}. Enlarge it, or press q to quit."
+    )
+    if ui.is_pressed(:char('q')) {
+      is_case_open = app.desk is some(desk) and not desk.is_closed()
+      if is_case_open { app.is_asking_to_quit = true } else { ui.quit() }
+    }
+  }
 }
 
 const banner = [

@@ -6,6 +6,8 @@ import ./ending
 import ./rules
 import ./wording
 
+pub const leaving_question = "Give up this case? It isn't saved."
+
 // Returns true if the player gives up the case.
 pub fn show(edit desk: Desk, dialog: Dialog) -> Bool {
   claim desk.audit.weighings == old desk.audit.weighings
@@ -25,7 +27,7 @@ pub fn show(edit desk: Desk, dialog: Dialog) -> Bool {
       }
     }
     :verdict => if page("The verdict", ' ', () => ending.show(desk.audit)) { desk.dialog = none }
-    :leaving => if ask("Leave", "Give up this case? It isn't saved.") is some(is_sure) {
+    :leaving => if ask("Leave", leaving_question) is some(is_sure) {
       desk.dialog = none
       return is_sure
     }

@@ -19,6 +19,16 @@ test "q quits, and the terminal is put back" {
   expect Stdout.out.contains("North")
 }
 
+test "on a terminal that's too small, the question ends with success by y, and not by Ctrl-C" {
+  run_as_written()
+  (key, status) = each(("y", 0), ("\x03", 130))
+  Terminal.columns = 70
+  Env.arguments = ["--case", "2"]
+  Stdin.after(1s, "q")
+  Stdin.after(2s, key)
+  expect main() == status and Terminal.mode is :normal and Stdout.out.contains("Escape")
+}
+
 test "Ctrl-C isn't a success" {
   run_as_written()
   Stdin.after(1s, "\x03")
