@@ -1,4 +1,6 @@
+import random
 import ./books { Filter }
+import ./cases { Rank }
 import ./view
 
 fn screen_of(take desk: Desk, columns: Int) -> Text {
@@ -66,4 +68,49 @@ test "the model solution's lines are told apart too" {
   desk.dialog = none
   desk.toggle_solution()
   expect shown_names(desk) == ["…Tithe, Abbot/Cra…", "…Tithe, Crane/Dun…", "River/Mill/Tithe,…"]
+}
+
+fn cut_off(text: Str, width: Size) -> Text {
+  chars = text.char_list().map(char => "{char}")
+  if chars.size <= width { text } else { chars[..width - 1].join("") + "…" }
+}
+
+// The slow model goes by the text alone. It tries each name in the line, from the last to the
+// first.
+fn expected_name(whole: Str, others: [Text], width: Size) -> Text {
+  twins = others.filter(other => cut_off(other, width) == cut_off(whole, width))
+  for title in whole.replace("/", " ").replace(",", "").words().map(word => "{word}").reversed() {
+    start = whole.cut_text(title).0.size
+    if twins.any(twin => twin.starts_with(whole[..start + title.size])) {
+      return cut_off("…{whole[start..]}", width)
+    }
+  }
+
+  cut_off(whole, width)
+}
+
+// Weighs groups that differ by a tick each, and reads the notebook after each weighing.
+fn check_similar_groups(take desk: Desk, columns: Int, edit rng: random.Rng) {
+  suspects = copy desk.books().suspects
+  var filter = Filter { ticked: suspects.filter(_ => rng.below(4) > 0) }
+  for _ in 0..desk.rank.allowance {
+    filter.toggle(suspects[rng.below(suspects.size)])
+    weigh_group(edit desk, filter)
+    whole = desk.weighings().map(weighing => wording.group_name(desk.books(), weighing.filter))
+    cells = name_cells(desk, columns)
+    for at, cell in cells {
+      others = whole[..at] + whole[at + 1..]
+      expect cell.trim() == expected_name(whole[at], others, cell.char_count())
+    }
+
+    // It takes two pairs of lines for the rule to leave any alike.
+    if cells.count(cell => cell.starts_with("…")) < 4 { expect Set.of(cells).size == cells.size }
+  }
+}
+
+test "long names that begin alike are told apart, and other lines are only cut off" {
+  set_time_limit(120s)
+  dealt = Desk.new(each(Rank.all), 7)
+  var rng = random.new(1)
+  for columns in 80..=120 { check_similar_groups(dealt, columns, edit rng) }
 }
