@@ -26,6 +26,7 @@
 - Short runs from the loss less the most drying, but never below zero, to the loss less the least. A range whose ends are equal is shown as one figure.
 - The clerk gives the fewest and the most robbed sacks that fit a weighing, and never more than the group holds. If the fewest is zero, drying could explain it all. The group's names are called innocent only if the most is zero too.
 - A column with no ticks selects everything. Changing a tick closes any open stack or sack.
+- Where notebook lines, the model solution's too, would be cut to the same name, each shows `…` and then its name from the last whole ticked name in the opening that it shares with the most similar of them. That's done once, and what still doesn't fit is cut off. Other lines are only cut off.
 - Weighing an empty group, or exactly the sacks of an earlier weighing, is refused and costs nothing.
 - At every rank but the Inspector's, the first `w` only warns if the weighing is sure to clear nobody, whatever the scales say. The clerk goes by the books and the readings so far, and not by names struck out by hand. Every refusal comes before the warning.
 - The warning lasts for one key. If that's `w`, the group is weighed. Any other key drops the warning and does its usual job, unless the terminal is too small.

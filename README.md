@@ -31,6 +31,8 @@ Tick names to select a group of sacks, and weigh it. Then take off the drying. I
 
 If a weighing is sure to clear nobody, the clerk warns you, and nothing is spent. Press `w` again to weigh it anyway, or any other key to carry on. The clerk knows only the books and your readings, so a weighing that could clear a name gets no warning, and may still turn out to clear nobody. An Inspector is never warned.
 
+Long names are cut to fit the notebook. Lines that would then read the same start with `…` and the last name that they have in common, as in `…Mill, Summer` and `…Mill, Autumn`. That may be cut too, and two such pairs can still read alike, so press a weighing's number to see its ticks, or widen the terminal.
+
 ### The Assessor's damp year
 At `--rank assessor`, spring's sacks have lost 4 to 8% of their booked weight, summer's 4 to 6%, autumn's 3 to 4% and winter's exactly 1%. A season's sacks lean the same way, so a big group doesn't average out. Each kg between a group's least and most drying could hide a robbed sack, so old grain hides a theft and young grain shows it. The line under the selection says how many it could hide, and `d` says so by season.
 
@@ -74,7 +76,7 @@ A case is dealt only if its list of groups has been found, from the books alone.
 - **The keys and the screen are enough to win.** A test player solves eight cases of each rank by real keys, with its own sums on the figures that it reads from the screen.
 - **Dealing is fair.** Every suspect is about equally likely to be the source. A damp season's sacks lean the same way, anywhere from low to high, whoever is guilty. Four cases are pinned, to notice a change in what a number deals.
 - Each rank's number of suspects and of weighings.
-- What each key does, drilling down, the receipts, the picture and all the wording.
+- What each key does, drilling down, the receipts, the picture, the notebook's shortened names and all the wording.
 
 ## The code
 | In src/ | What it has |

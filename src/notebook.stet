@@ -59,7 +59,12 @@ fn entry(desk: Desk, number: Int, weighing: Weighing, is_selected: Bool) {
   Figures { booked, scales, lost, drying, short } = weighing.figures(books)
   ui.row(style: if is_selected { strong } else { plain }, () => {
     marker = if is_selected { "▸" } else { " " }
-    ui.label("{number}{marker}{wording.group_name(books, weighing.filter)}", width: :fill)
+    ui.label("{number}{marker}")
+    ui.with_size(height: :fixed(1), (width, _) => {
+      column = desk.weighings().map(line => line.filter)
+      ui.label(wording.name_in_column(books, weighing.filter, column, width))
+    })
+
     figure(kilos(booked), 7)
     figure(exact_kilos(scales), 10)
     figure(exact_kilos(lost), 9)

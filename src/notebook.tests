@@ -3,8 +3,9 @@ import ./books { Filter }
 import ./cases { Rank }
 import ./view
 
-fn screen_of(take desk: Desk, columns: Int) -> Text {
+fn screen_of(take desk: Desk, columns: Int, keys: Str = "") -> Text {
   var session = ui.Session.new((columns, 24))
+  session.send_keys(keys, uses_alt: false)
   session
     .render((edit provider) => with ui.View = edit provider { _ = view.show(edit desk) })
     .text()
@@ -60,6 +61,19 @@ test "a shortened line goes by whole names, and by the most similar line" {
   var desk = Desk.new(:assessor, 7)
   for titles in groups { weigh_names(edit desk, "North River Mill {titles}") }
   expect shown_names(desk) == expected
+}
+
+test "two pairs of lines that end alike still read alike, and a number shows a line's ticks" {
+  var desk = Desk.new(:assessor, 7)
+  for sheds in ["North River Mill", "North River Tithe"] {
+    for season in ["Summer", "Autumn"] {
+      weigh_names(edit desk, "{sheds} Abbot Birch Crane {season}")
+    }
+  }
+
+  expect shown_names(desk)
+    == ["…Crane, Summer", "…Crane, Autumn", "…Crane, Summer", "…Crane, Autumn"]
+  expect screen_of(desk, 80, "1").contains("Selected: North/River/Mill, Abbot/Birch/Crane, ")
 }
 
 test "the model solution's lines are told apart too" {

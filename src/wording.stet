@@ -32,6 +32,31 @@ pub fn group_name(books: Books, filter: Filter) -> Text {
   }
 }
 
+// The group's name in a column that cuts off what's over `width`. If others in the column would
+// read the same, it starts at the last ticked name in the longest opening that it shares with one.
+pub fn name_in_column(books: Books, filter: Filter, column: [Filter], width: Size) -> Text {
+  name = group_name(books, filter)
+  ticks = ticks_in_order(books, filter)
+  twins =
+    column.filter(other => other != filter and are_cut_alike(name, group_name(books, other), width))
+  for last in reverse 0..ticks.size {
+    if twins.any(twin => ticks_in_order(books, twin).first_items(last + 1) == ticks[..=last]) {
+      return "…{group_name(books, Filter { ticked: ticks[last..] })}"
+    }
+  }
+
+  name
+}
+
+fn ticks_in_order(books: Books, filter: Filter) -> List<Source> {
+  books.suspects.filter(name => filter.ticked.has(name))
+}
+
+// Names are ASCII, and one that's cut off gives its last place to an ellipsis.
+fn are_cut_alike(one: Str, other: Str, width: Size) -> Bool {
+  0 < width < min(one.size, other.size) and one[..width - 1] == other[..width - 1]
+}
+
 pub fn group_size(books: Books, filter: Filter) -> Text {
   sacks = books.group(filter).size
   if sacks == 0 { return "no sacks" }
