@@ -216,6 +216,41 @@ test "the list of stacks says what a weighing would take" {
   expect screen_after("\t").contains("A weighing takes everything in this list")
 }
 
+const enter_advice = "To weigh only the line at the cursor, press Enter first."
+const sack_advice = "A weighing takes just this sack. Press Escape to go back to its stack."
+const empty_advice = "Those ticks select no sacks. Press Tab to change them, or c to clear them."
+
+test "an open sack has its own advice, until the clerk has a reading of it" {
+  var desk = Desk.new(:apprentice, 2)
+  expect words_of(play(edit desk, "\t\r").text()).contains(enter_advice)
+  sack = words_of(play(edit desk, "\r").text())
+  expect sack.contains(sack_advice) and not sack.contains(enter_advice)
+  weighed = play(edit desk, "w").text()
+  expect weighed.contains("43.24") and weighed.contains("These sacks")
+  expect not weighed.contains(sack_advice)
+}
+
+test "an empty list has its own advice, and c brings back the stacks" {
+  var desk = Desk.new(:apprentice, 2)
+  empty = words_of(play(edit desk, "j lljj \t").text())
+  expect empty.contains("Selected: River, Winter no sacks")
+  expect empty.contains(empty_advice) and not empty.contains(enter_advice)
+  cleared = words_of(play(edit desk, "c").text())
+  expect cleared.contains("Booked kg") and cleared.contains(enter_advice)
+}
+
+test "more pressing advice takes the place of a sack's or an empty list's" {
+  (before, after, expected) = each(
+    ("", "w", "nothing to weigh"),
+    (" wcj wck", "", "Only the River shed is left"),
+    ("\t\r\rw\x1bj\rww\x1b\x1bj\r\rww\x1bj\rwwc\t", "", "That was your last weighing."),
+    ("ay\r", "", "The case is closed."),
+  )
+
+  expect screen_after("{before}l ll \t{after}").contains(expected)
+  if after.is_empty() { expect screen_after("{before}\tjjj\r\r").contains(expected) }
+}
+
 test "among the stacks, a turns back to the names without accusing one" {
   expect screen_after("\ta") == screen_after("")
 }
