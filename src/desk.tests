@@ -1,4 +1,5 @@
 // These press keys at random, and check the rules that have to hold whatever the player does.
+import random
 import extra/term_ui as ui
 import extra/tui { Frame, Run }
 import ./books { Weight }
@@ -75,6 +76,50 @@ test "only w spends a weighing, and only y closes the case" (presses: Presses, i
       :weigh => expect desk.audit == before or (spent == 1 and desk.audit.accused is none)
       :yes => expect spent == 0
       else => expect desk.audit == before
+    }
+  }
+}
+
+// The keys that the two lines of advice tell the player to press.
+fn advised_keys(screen: Str) -> List<Text> {
+  words = words_of(screen.lines()[21..23].join(" ")).words().map(word => "{word}")
+  var keys = List<Text>()
+  for at in 1..words.size {
+    is_key = words[at - 1] is "Press" | "press" or (words[at - 1] == "or" and words[at].size == 1)
+    if not is_key { continue }
+    keys.push(match words[at] {
+      "Enter" => "\r"
+      "Tab" => "\t"
+      "Escape" => "\x1b"
+      letter if letter.size == 1 => letter
+      other => panic("{other} isn't a key")
+    })
+  }
+
+  keys
+}
+
+// A refusal doesn't count as a change.
+fn Desk.after_key(take self, key: Str) -> Desk {
+  var session = ui.Session.new((80, 24))
+  _ = press(edit session, edit self, key)
+  @notice.clear()
+  self
+}
+
+test "every key that the advice names does something" {
+  set_time_limit(120s)
+  dealt = Desk.new(each(Rank.all), 2)
+
+  // A tick in every column often selects no sacks.
+  moves = ["j", "l", " ", " l l l l", "c", "\r", "\r\r", "\t", "\x1b", "w", "ww", "1"]
+  var rng = random.new(1)
+  for walk in 0..20 {
+    var desk = copy dealt, session = ui.Session.new((80, 24))
+    if walk == 0 { _ = press(edit session, edit desk, "ay\r") }
+    for _ in 0..15 {
+      screen = press(edit session, edit desk, moves[rng.below(moves.size)]).text()
+      for key in advised_keys(screen) { expect desk.after_key(key) != desk.after_key("z") }
     }
   }
 }
