@@ -40,4 +40,5 @@
 - `--case` without `--rank` starts an Apprentice case. A random case has a number from 1 to 9999.
 - Nothing is saved. Leaving an open case asks first, but Ctrl-C doesn't, and exits with 130.
 - On a terminal that's too small, the case waits, with any warning or open box, and only `q` does anything. With a case open it asks first, and `y` quits the program. `n`, Escape or enlarging the terminal to 80 by 24 or more drops the question, and other keys leave it showing. On the title screen or with a closed case, `q` quits at once.
+- The advice to press Enter is only given over a list that has a line to open. An open sack's advice is to press Escape, and an empty list's is Tab or `c`. A refusal, a warning, the last suspect, the clerk's reading, a closed case and a spent allowance each come before any of those.
 - Among the stacks or sacks, `a` turns back to the names, since only a name can be accused.

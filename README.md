@@ -75,6 +75,7 @@ A case is dealt only if its list of groups has been found, from the books alone.
 - **No deduction is missed.** On small depots, a name is left exactly when a slow search finds drying, and thefts from its sacks, that give all the readings. That's tried in usual years and in damp ones.
 - **The keys and the screen are enough to win.** A test player solves eight cases of each rank by real keys, with its own sums on the figures that it reads from the screen.
 - **Dealing is fair.** Every suspect is about equally likely to be the source. A damp season's sacks lean the same way, anywhere from low to high, whoever is guilty. Four cases are pinned, to notice a change in what a number deals.
+- **The advice can be followed.** On random walks through the books at each rank, every key that it names does something.
 - Each rank's number of suspects and of weighings.
 - What each key does, drilling down, the receipts, the picture, the notebook's shortened names and all the wording.
 

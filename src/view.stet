@@ -150,6 +150,10 @@ fn next_step(desk: Desk) -> Text {
     "The case is closed. Press s to switch between your weighings and a model solution, and a weighing's number to see its group."
   } else if desk.audit.weighings_left() == 0 {
     "That was your last weighing. Read the books for as long as you like, and then put the cursor on a name and press a to accuse it."
+  } else if desk.is_at_receipts and desk.books().group(desk.filter).is_empty() {
+    "Those ticks select no sacks. Press Tab to change them, or c to clear them."
+  } else if desk.is_at_receipts and desk.filter.scope is :sack(_, _) {
+    "A weighing takes just this sack. Press Escape to go back to its stack."
   } else if desk.is_at_receipts {
     "A weighing takes everything in this list. To weigh only the line at the cursor, press Enter first."
   } else if desk.audit.weighings.is_empty() and desk.books().year is :damp {

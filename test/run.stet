@@ -12,7 +12,8 @@ const steps: List<(Str, Str)> = [
   ("jj\r", "Inspector, case"),
   ("w", "2 weighings left"),
   (" w", "1 weighing left"),
-  ("\t\r\rw", "3▸Stack 1, sack 1"),
+  ("\t\r\r", "A weighing takes just this sack."),
+  ("w", "3▸Stack 1, sack 1"),
   ("cw", "You weighed exactly these sacks in weighing 1"),
   ("\tay", "The verdict"),
   ("\rs", "A model solution"),
