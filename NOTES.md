@@ -1,7 +1,7 @@
 # Notes
 
 ## Open questions about the spec
-- **Should the clerk warn of a weighing that only turns out to clear nobody?** The ticket asks for a warning whenever a weighing would clear no further name. But that often depends on the reading, and a clerk who knew the reading would be a free weighing: the warning, or the lack of one, would tell me about the source, against rule 6. So rule 6 stands, and the clerk warns only when no reading that's still possible would clear a name. A weighing that could have cleared one, and happens not to, is spent with no warning. Of the weighings that a random player wastes, the clerk warns of about 7 in 10 for an Apprentice, 8 in 10 for an Auditor, and only 1 in 7 for an Assessor.
+None.
 
 ## Rules that must always hold
 1. A group weighs exactly the sum of its sacks.
@@ -29,6 +29,7 @@
 - Where notebook lines, the model solution's too, would be cut to the same name, each shows `…` and then its name from the last whole ticked name in the opening that it shares with the most similar of them. That's done once, and what still doesn't fit is cut off. Other lines are only cut off.
 - Weighing an empty group, or exactly the sacks of an earlier weighing, is refused and costs nothing.
 - At every rank but the Inspector's, the first `w` only warns if the weighing is sure to clear nobody, whatever the scales say. The clerk goes by the books and the readings so far, and not by names struck out by hand. Every refusal comes before the warning.
+- A weighing that could have cleared a name, and happens not to, is spent with no warning, since nothing but the scales may tell me the source. That holds even though most of an Assessor's wasted weighings then get no warning.
 - The warning lasts for one key. If that's `w`, the group is weighed. Any other key drops the warning and does its usual job, unless the terminal is too small.
 - A name is cleared when no drying within the ranges, with thefts of 1 to 2 kg from its sacks, would give all the readings together. A sack dried the same in every weighing. The clerk, the warning, the stars and the model solution all go by that.
 - The thief's habit isn't evidence. Nor is a season's lean, or that drying comes in whole hundredths.
