@@ -409,8 +409,6 @@ proof fn keep_or_leave(books: Books, kept: [Weighing], rest: [Weighing]) {
       comparisons.explains_fewer(books, all, suspect, kept.size)
       comparisons.explains_fewer(books, all, suspect, kept.size + 1)
       comparisons.explains_without(books, all, suspect, kept.size)
-      prove all[..kept.size] == kept and all[..kept.size + 1] == kept + [next]
-      prove all[..kept.size] + all[kept.size + 1..] == kept + rest[1..]
     }
   }
 
@@ -434,7 +432,6 @@ proof fn keep_or_leave(books: Books, kept: [Weighing], rest: [Weighing]) {
   } by {
     if explains_all(books, all, one) and explains_all(books, kept, other) {
       keeps_both(books, kept, next.filter, one, other, next.weight)
-      prove next == Weighing { filter: next.filter, weight: next.weight }
     }
   }
 }
