@@ -1,191 +1,179 @@
 // These play with no terminal, mostly in Apprentice case 1. Its source is the River shed.
-import extra/tui { Frame }
 import ./cases
 import ./evidence
+import ./playing { Game, at_case, case_1_after }
 import ./samples { words_of }
 import ./walkthrough { move_to }
 
 const down = "\x1b[B"
 const left = "\x1b[D"
 
-fn play(edit desk: Desk, keys: Str) -> Frame {
-  var session = ui.Session.new((80, 24))
-  session.send_keys(keys, uses_alt: false)
-  session.render((edit provider) => with ui.View = edit provider { _ = show(edit desk) })
-}
-
-fn screen_after(keys: Str) -> Text {
-  var desk = Desk.new(:apprentice, 1)
-  play(edit desk, keys).text()
-}
-
 test "ticks select a group, and c clears them" {
-  expect screen_after("").contains("Selected: The whole depot")
-  expect screen_after(" {down} {left} ").contains("Selected: North/River, Blue")
-  expect screen_after(" j c").contains("Selected: The whole depot")
+  expect case_1_after("").contains("Selected: The whole depot")
+  expect case_1_after(" {down} {left} ").contains("Selected: North/River, Blue")
+  expect case_1_after(" j c").contains("Selected: The whole depot")
 }
 
 test "the cursor wraps around, and stays on a name in a shorter column" {
-  expect screen_after("llk ").contains("Selected: Winter")
-  expect screen_after("llkl ").contains("Selected: Green")
+  expect case_1_after("llk ").contains("Selected: Winter")
+  expect case_1_after("llkl ").contains("Selected: Green")
 }
 
 test "a weighing is written down, and the clerk says what it means" {
-  honest = screen_after(" w")
+  honest = case_1_after(" w")
   expect honest.contains("3 weighings left") and honest.contains("all of that is drying")
   expect honest.contains("2,494  2,394.30    99.70  4.0%   99.70    none")
-  short = screen_after("l w")
+  short = case_1_after("l w")
   expect short.contains("2,076  1,990.36    85.64  4.1%   77.83    7.81")
   expect short.contains("4 to 7 sacks here")
 }
 
 test "the clerk never counts more robbed sacks than the group holds" {
-  var desk = Desk.new(:apprentice, 350)
-  screen = play(edit desk, "wlljj w").text()
+  var game = at_case(:apprentice, 350)
+  screen = game.press("wlljj w")
   expect screen.contains("6,086.69") and screen.contains("1,465.90")
   expect screen.count("59.91 │") == 2 and screen.contains("32 sacks, booked")
-  expect play(edit desk, "ay").text().contains("★★★")
-  expect play(edit desk, "\r").text().contains("30 to 32 sacks here")
+  expect game.press("ay").contains("★★★")
+  expect game.press("\r").contains("30 to 32 sacks here")
 }
 
 test "an Inspector isn't told how much is drying" {
-  var desk = Desk.new(:inspector, 1)
-  screen = play(edit desk, "w").text()
+  var game = at_case(:inspector, 1)
+  screen = game.press("w")
   expect screen.contains("668.27") and screen.contains("Take off their drying")
-  expect not screen.contains(wording.kilo_range(desk.books().drying(desk.filter)))
+  expect not screen.contains(wording.kilo_range(game.state.books().drying(game.state.filter)))
 }
 
 test "an empty group isn't weighed" {
-  screen = screen_after("l ll w")  // Abbot never used the Red cart.
+  screen = case_1_after("l ll w")  // Abbot never used the Red cart.
   expect screen.contains("nothing to weigh") and screen.contains("4 weighings left")
-  expect not screen_after("l ll wh").contains("nothing to weigh")
+  expect not case_1_after("l ll wh").contains("nothing to weigh")
 }
 
 test "the same sacks aren't weighed twice, even under other ticks" {
-  screen = screen_after("w j j w")
+  screen = case_1_after("w j j w")
   expect screen.contains("in weighing 1") and screen.contains("3 weighings left")
 }
 
 test "a fifth weighing is refused" {
-  expect screen_after("w wj wwc wwcj w").contains("You have no weighings left")
+  expect case_1_after("w wj wwc wwcj w").contains("You have no weighings left")
 }
 
 test "a weighing's number selects its group again" {
-  expect screen_after("l wc1").contains("Selected: Abbot")
-  expect screen_after("l wc2").contains("Selected: The whole depot")
+  expect case_1_after("l wc1").contains("Selected: Abbot")
+  expect case_1_after("l wc2").contains("Selected: The whole depot")
 }
 
 test "the drying table works out the selected sacks, for free" {
-  screen = screen_after(" d")
+  screen = case_1_after(" d")
   expect screen.contains("Spring   10 months      6%") and screen.contains("99.70")
   expect screen.contains("4 weighings left")
-  expect screen_after(" wd").contains("these sacks had lost 99.70 kg")
+  expect case_1_after(" wd").contains("these sacks had lost 99.70 kg")
 }
 
 test "an Inspector's drying table has only the rates and the booked weights" {
-  var desk = Desk.new(:inspector, 1)
-  screen = play(edit desk, "d").text()
+  var game = at_case(:inspector, 1)
+  screen = game.press("d")
   expect screen.contains("6%") and not screen.contains("Drying kg")
-  expect not screen.contains(wording.kilo_range(desk.books().drying(desk.filter)))
+  expect not screen.contains(wording.kilo_range(game.state.books().drying(game.state.filter)))
 }
 
 test "keys don't reach the desk while the drying table is open" {
-  screen = screen_after("dw {each("d", "\r", "\x1b")}j ")
+  screen = case_1_after("dw {each("d", "\r", "\x1b")}j ")
   expect screen.contains("4 weighings left") and screen.contains("Selected: River ")
 }
 
 test "Enter drills down to a stack and a sack, and Escape comes back up" {
   to_stack = "j \t{each(down, "j")}\r"
-  expect screen_after(to_stack).contains("Selected: Stack 8 ")
-  expect screen_after("{to_stack}j\r").contains("Selected: Stack 8, sack 2 ")
-  expect screen_after("{to_stack}j\r\x1b\r").contains("Selected: Stack 8, sack 2 ")
-  expect screen_after("{to_stack}\x1b\r").contains("Selected: Stack 8 ")
-  expect screen_after("{to_stack}\x1b").contains("Selected: River ")
+  expect case_1_after(to_stack).contains("Selected: Stack 8 ")
+  expect case_1_after("{to_stack}j\r").contains("Selected: Stack 8, sack 2 ")
+  expect case_1_after("{to_stack}j\r\x1b\r").contains("Selected: Stack 8, sack 2 ")
+  expect case_1_after("{to_stack}\x1b\r").contains("Selected: Stack 8 ")
+  expect case_1_after("{to_stack}\x1b").contains("Selected: River ")
 }
 
 test "a single sack can be weighed" {
-  screen = screen_after("j \t\r\rw")
+  screen = case_1_after("j \t\r\rw")
   expect screen.contains("1▸Stack 7, sack 1") and screen.contains("has 1 sack here")
 }
 
-test "a tick closes the open stack" { expect screen_after("\t\r\tj ").contains("Selected: River ") }
+test "a tick closes the open stack" { expect case_1_after("\t\r\tj ").contains("Selected: River ") }
 
 test "there's nothing to open in an empty group" {
-  expect screen_after("l ll \t\r").contains("No receipt matches")
+  expect case_1_after("l ll \t\r").contains("No receipt matches")
 }
 
 test "the clerk strikes out the names that a weighing clears" {
-  expect not screen_after("").contains("×")
-  screen = screen_after(" w")
+  expect not case_1_after("").contains("×")
+  screen = case_1_after(" w")
   expect screen.count("×") == 11 and screen.contains("] River") and screen.contains("] Mill")
-  expect screen_after("x").contains("The clerk is striking")
+  expect case_1_after("x").contains("The clerk is striking")
 }
 
 test "at the higher ranks, only the player strikes out names" {
-  var desk = Desk.new(each(:auditor, :inspector, :assessor), 1)
-  expect not play(edit desk, " w").text().contains("×")
-  expect play(edit desk, "x").text().contains("×North")
-  expect not play(edit desk, "x").text().contains("×")
+  var game = at_case(each(:auditor, :inspector, :assessor), 1)
+  expect not game.press(" w").contains("×")
+  expect game.press("x").contains("×North")
+  expect not game.press("x").contains("×")
 }
 
 test "the verdict tells a proof from a guess" {
-  expect screen_after("jay").contains("You're right. It was the River shed.")
-  expect screen_after("jay").contains("★☆☆  A lucky guess: your weighings left 13 suspects.")
-  expect screen_after(" wcj way").contains("★★★  Proved beyond doubt, with 2 weighings to spare.")
-  expect screen_after("w wcjj wwck wway").contains("★★☆  Proved beyond doubt")
+  expect case_1_after("jay").contains("You're right. It was the River shed.")
+  expect case_1_after("jay").contains("★☆☆  A lucky guess: your weighings left 13 suspects.")
+  expect case_1_after(" wcj way").contains("★★★  Proved beyond doubt, with 2 weighings to spare.")
+  expect case_1_after("w wcjj wwck wway").contains("★★☆  Proved beyond doubt")
 }
 
 test "the verdict explains a wrong accusation" {
-  expect screen_after("lay").contains("You've wronged Farmer Abbot. It was the River shed.")
-  expect screen_after(" wjjay").contains("☆☆☆  An unlucky guess: your weighings left 2 suspects.")
-  expect screen_after(" way").contains("☆☆☆  Your own weighing 1 had cleared the North shed.")
-  var desk = Desk.new(:apprentice, 3)
-  expect play(edit desk, "whjj wllkkay")
-    .text()
+  expect case_1_after("lay").contains("You've wronged Farmer Abbot. It was the River shed.")
+  expect case_1_after(" wjjay").contains("☆☆☆  An unlucky guess: your weighings left 2 suspects.")
+  expect case_1_after(" way").contains("☆☆☆  Your own weighing 1 had cleared the North shed.")
+  var game = at_case(:apprentice, 3)
+  expect game.press("whjj wllkkay")
     .contains("Taken together, your own weighings had cleared Farmer Abbot.")
 }
 
 // The whole depot lacks 71.07 kg, and so do the Green cart's sacks. Either weighing would fit
 // Abbot, but together they show that nothing is missing from his sacks on the other carts.
 test "an answer that's found by comparing two weighings is a proof" {
-  var desk = Desk.new(:apprentice, 3)
-  weighed = play(edit desk, "whjj w").text()
+  var game = at_case(:apprentice, 3)
+  weighed = game.press("whjj w")
   expect weighed.count("71.07 │") == 2 and weighed.contains("×Abbot")
-  expect play(edit desk, "ay").text().contains("★★★  Proved beyond doubt")
+  expect game.press("ay").contains("★★★  Proved beyond doubt")
 }
 
 test "an accusation can be taken back before it's confirmed" {
-  screen = screen_after("a{each("n", "\x1b")}w")
+  screen = case_1_after("a{each("n", "\x1b")}w")
   expect screen.contains("3 weighings left") and not screen.contains("It was")
 }
 
 test "a closed case allows no more weighings or accusations" {
-  expect screen_after("ay\rw").contains("The case is closed.")
-  expect not screen_after("ay\rjay").contains("You're right")
+  expect case_1_after("ay\rw").contains("The case is closed.")
+  expect not case_1_after("ay\rjay").contains("You're right")
 }
 
 test "the model solution is shown only once the case is closed" {
-  expect screen_after("s") == screen_after("")
-  solved = screen_after("ay\rs")
+  expect case_1_after("s") == case_1_after("")
+  solved = case_1_after("ay\rs")
   expect solved.contains("A model solution")
     and solved.count("×") == 12
     and solved.contains("] River")
-  expect screen_after("ay\rss").contains("Your weighings")
+  expect case_1_after("ay\rss").contains("Your weighings")
 }
 
 test "the picture marks the short stacks only once the case is closed" {
-  expect screen_after(" w").contains("╭River─╮") and not screen_after(" w").contains("▲")
-  expect screen_after("ay\r").contains("┴──────┴   ┴▲▲▲▲▲▲┴   ┴──────┴")
+  expect case_1_after(" w").contains("╭River─╮") and not case_1_after(" w").contains("▲")
+  expect case_1_after("ay\r").contains("┴──────┴   ┴▲▲▲▲▲▲┴   ┴──────┴")
 }
 
 test "the largest depot's names all fit on the smallest screen" {
-  var desk = Desk.new(each(:auditor, :inspector), 1)
-  screen = play(edit desk, "").text()
-  expect desk.books().suspects.all(name => screen.contains("[ ] {name.title()}"))
+  var game = at_case(each(:auditor, :inspector), 1)
+  screen = game.press("")
+  expect game.state.books().suspects.all(name => screen.contains("[ ] {name.title()}"))
 }
 
 test "the keys fit on one line among a closed case's stacks" {
-  keys = screen_after("ay\r\t").lines()[23]
+  keys = case_1_after("ay\r\t").lines()[23]
   expect keys.contains("enter open") and keys.contains("q leave")
 }
 
@@ -194,26 +182,26 @@ fn notebook_row(screen: Str) -> Size? {
 }
 
 test "on the smallest screen, no page moves the notebook or cuts off the advice" {
-  var desk = Desk.new(each(cases.Rank.all), 1)
-  row = notebook_row(play(edit desk, "").text())
-  _ = play(edit desk, each("", " w", "w wwj wwj wwc", "ay\r", "ay\rs"))
+  var game = at_case(each(cases.Rank.all), 1)
+  row = notebook_row(game.press(""))
+  _ = game.press(each("", " w", "w wwj wwj wwc", "ay\r", "ay\rs"))
 
   // These are the names, a weighing or a warning, a refusal, the stacks, a stack, a sack, and the
   // names again.
   for keys in ["", "w", "ww", "\t", "\r", "\r", "\t"] {
-    screen = play(edit desk, keys).text()
+    screen = game.press(keys)
     expect row is not none and notebook_row(screen) == row
     expect not screen.lines().last_items(3).any(line => line.contains("…"))
   }
 }
 
 test "the clerk says when one suspect is left" {
-  expect screen_after(" wcj w").contains("Only the River shed is left")
-  expect not screen_after(" w").contains("is left")
+  expect case_1_after(" wcj w").contains("Only the River shed is left")
+  expect not case_1_after(" w").contains("is left")
 }
 
 test "the list of stacks says what a weighing would take" {
-  expect screen_after("\t").contains("A weighing takes everything in this list")
+  expect case_1_after("\t").contains("A weighing takes everything in this list")
 }
 
 const enter_advice = "To weigh only the line at the cursor, press Enter first."
@@ -221,21 +209,21 @@ const sack_advice = "A weighing takes just this sack. Press Escape to go back to
 const empty_advice = "Those ticks select no sacks. Press Tab to change them, or c to clear them."
 
 test "an open sack has its own advice, until the clerk has a reading of it" {
-  var desk = Desk.new(:apprentice, 2)
-  expect words_of(play(edit desk, "\t\r").text()).contains(enter_advice)
-  sack = words_of(play(edit desk, "\r").text())
+  var game = at_case(:apprentice, 2)
+  expect game.words_after("\t\r").contains(enter_advice)
+  sack = game.words_after("\r")
   expect sack.contains(sack_advice) and not sack.contains(enter_advice)
-  weighed = play(edit desk, "w").text()
+  weighed = game.press("w")
   expect weighed.contains("43.24") and weighed.contains("These sacks")
   expect not weighed.contains(sack_advice)
 }
 
 test "an empty list has its own advice, and c brings back the stacks" {
-  var desk = Desk.new(:apprentice, 2)
-  empty = words_of(play(edit desk, "j lljj \t").text())
+  var game = at_case(:apprentice, 2)
+  empty = game.words_after("j lljj \t")
   expect empty.contains("Selected: River, Winter no sacks")
   expect empty.contains(empty_advice) and not empty.contains(enter_advice)
-  cleared = words_of(play(edit desk, "c").text())
+  cleared = game.words_after("c")
   expect cleared.contains("Booked kg") and cleared.contains(enter_advice)
 }
 
@@ -247,12 +235,12 @@ test "more pressing advice takes the place of a sack's or an empty list's" {
     ("ay\r", "", "The case is closed."),
   )
 
-  expect screen_after("{before}l ll \t{after}").contains(expected)
-  if after.is_empty() { expect screen_after("{before}\tjjj\r\r").contains(expected) }
+  expect case_1_after("{before}l ll \t{after}").contains(expected)
+  if after.is_empty() { expect case_1_after("{before}\tjjj\r\r").contains(expected) }
 }
 
 test "among the stacks, a turns back to the names without accusing one" {
-  expect screen_after("\ta") == screen_after("")
+  expect case_1_after("\ta") == case_1_after("")
 }
 
 // The words of a line among the receipts that's about this stack.
@@ -263,23 +251,23 @@ fn receipt_line(screen: Str, stack: Int, skipped: Size = 0) -> List<Text> {
 }
 
 test "the receipts show each stack's names, sacks and booked weight, and then each sack's" {
-  var desk = Desk.new(:apprentice, 1)
+  var game = at_case(:apprentice, 1)
   stack = each(1..=6)
-  sacks = desk.books().sacks.filter(sack => sack.receipt.stack == stack)
+  sacks = game.state.books().sacks.filter(sack => sack.receipt.stack == stack)
   receipt = sacks[0].receipt
   names =
     "{receipt.shed.title} {receipt.supplier.title} {receipt.season.title} {receipt.cart.title}"
-  stacks = play(edit desk, " \t{"j".repeat(stack - 1)}").text()
+  stacks = game.press(" \t{"j".repeat(stack - 1)}")
   expect receipt_line(stacks, stack).join(" ")
     == "{stack} {names} {sacks.size} {sacks.sum(sack => Int(sack.kilos))}"
-  opened = play(edit desk, "\r").text()
+  opened = game.press("\r")
   for at in 0..2 {
     expect receipt_line(opened, stack, at).join(" ") == "{stack} {names} {at + 1} {sacks[at].kilos}"
   }
 }
 
 test "the drying table works out each season, and the whole group" {
-  lines = screen_after("d").lines().map(line => line.words().list().join(" "))
+  lines = case_1_after("d").lines().map(line => line.words().list().join(" "))
   books = copy Desk.new(:apprentice, 1).books()
   var total = 0
   for (season, rate) in [("Spring", 6), ("Summer", 5), ("Autumn", 3), ("Winter", 1)] {
@@ -295,59 +283,60 @@ test "the drying table works out each season, and the whole group" {
 
 test "the picture lights just the selected stacks" {
   (keys, stacks) = each(("", 18), ("j ", 6), ("j \t\r", 1), ("l ll ", 0))
-  var desk = Desk.new(:apprentice, 1)
-  lit = play(edit desk, keys).runs()[2].filter(run => not run.style.dim)
+  var game = at_case(:apprentice, 1)
+  lit = game.frame_after(keys).runs()[2].filter(run => not run.style.dim)
   expect lit.sum(run => run.text.replace(" ", "").char_count()) == stacks
 }
 
 test "a weighing's number selects a stack or a sack again" {
-  expect screen_after("\t\rwc1").contains("Selected: Stack 1 ")
-  expect screen_after("\t\r\rwc1").contains("Selected: Stack 1, sack 1 ")
+  expect case_1_after("\t\rwc1").contains("Selected: Stack 1 ")
+  expect case_1_after("\t\r\rwc1").contains("Selected: Stack 1, sack 1 ")
 }
 
 test "without a clerk to strike out names, nobody points out the last suspect" {
-  var desk = Desk.new(each(:auditor, :inspector, :assessor), 1)
-  for filter in copy desk.audit.method() {
-    desk.recall(evidence.Weighing { filter, weight: 0 })  // This only selects the group.
-    desk.weigh()
-    if desk.is_warning { desk.weigh() }
+  var game = at_case(each(:auditor, :inspector, :assessor), 1)
+  for filter in copy game.state.audit.method() {
+    game.state.recall(evidence.Weighing { filter, weight: 0 })  // This only selects the group.
+    game.state.weigh()
+    if game.state.is_warning { game.state.weigh() }
   }
 
-  expect desk.audit.suspects_left().size == 1
-  expect not play(edit desk, "").text().contains("is left")
+  expect game.state.audit.suspects_left().size == 1
+  expect not game.press("").contains("is left")
 }
 
 test "once the case is closed, an Inspector has the clerk too" {
-  var desk = Desk.new(:inspector, 1)
-  screen = play(edit desk, " l way\r").text()
+  var game = at_case(:inspector, 1)
+  screen = game.press(" l way\r")
   expect screen.contains("29.39  6.8%   13.02   16.37") and screen.contains("×River")
 }
 
 test "the verdict counts the source's sacks, whoever was accused" {
-  expect screen_after("j ").contains("28 sacks, booked")
-  expect words_of(screen_after(each("ay", "jay"))).contains("In all, 28 sacks were short.")
+  expect case_1_after("j ").contains("28 sacks, booked")
+  expect words_of(case_1_after(each("ay", "jay"))).contains("In all, 28 sacks were short.")
 }
 
 test "an Assessor's model solution can be played again, with the same weights" {
-  var first = Desk.new(:assessor, 7), second = copy first
-  expect first.books().stacks(first.filter).size == 24 and first.books().suspects.size == 16
-  expect play(edit first, "").text().contains("4 weighings left")
-  expect play(edit first, "ay\rs").text().contains("A model solution")
-  for step in first.weighings() {
-    second.recall(step)
-    _ = play(edit second, "w")
+  var first = at_case(:assessor, 7), second = copy first
+  expect first.state.books().stacks(first.state.filter).size == 24
+    and first.state.books().suspects.size == 16
+  expect first.press("").contains("4 weighings left")
+  expect first.press("ay\rs").contains("A model solution")
+  for step in first.state.weighings() {
+    second.state.recall(step)
+    _ = second.press("w")
   }
 
-  expect second.weighings() == first.weighings()
-  second.accuse((first.audit.verdict() else panic("it's closed")).culprit)
-  expect play(edit second, "").text().contains("★★")
+  expect second.state.weighings() == first.state.weighings()
+  second.state.accuse((first.state.audit.verdict() else panic("it's closed")).culprit)
+  expect second.press("").contains("★★")
 }
 
 test "an Assessor's notebook and drying table give ranges" {
-  var desk = Desk.new(:assessor, 7)
-  expect words_of(play(edit desk, "w").text())
+  var game = at_case(:assessor, 7)
+  expect game.words_after("w")
     .contains("1▸The whole depot 7,081 6,685.99 395.01 221.60–350.64 44.37–173.41")
-  drying_table = words_of(play(edit desk, "d").text())
+  drying_table = game.words_after("d")
   expect drying_table.contains("Spring 10 months 4 to 8% 1,781 71.24 to 142.48")
   expect drying_table.contains("Summer 7 months 4 to 6% 1,824 72.96 to 109.44")
   expect drying_table.contains("Autumn 4 months 3 to 4% 2,132 63.96 to 85.28")
@@ -359,90 +348,92 @@ test "an Assessor's notebook and drying table give ranges" {
 const warning = "This weighing would clear nobody. Press w again to weigh it anyway."
 
 // Ticks just these names, and presses w once.
-fn weigh(edit desk: Desk, titles: [Str]) -> Text {
-  _ = play(edit desk, "c")
-  for name in desk.books().suspects.filter(name => titles.has(name.title())) {
-    move_to(edit desk, name)
-    _ = play(edit desk, " ")
+fn weigh(edit game: Game<Desk>, titles: [Str]) -> Text {
+  _ = game.press("c")
+  for name in game.state.books().suspects.filter(name => titles.has(name.title())) {
+    move_to(edit game.state, name)
+    _ = game.press(" ")
   }
 
-  play(edit desk, "w").text()
+  game.press("w")
 }
 
-fn names_left(desk: Desk) -> List<Str> { desk.audit.suspects_left().map(name => name.title()) }
+fn names_left(game: Game<Desk>) -> List<Str> {
+  game.state.audit.suspects_left().map(name => name.title())
+}
 
 // None of the names that North leaves has a sack from Winter.
-fn warned_about_winter() -> Desk {
-  var desk = Desk.new(:apprentice, 2)
-  expect weigh(edit desk, ["North"]).contains("2,756.18")
-  expect names_left(desk) == ["River", "Mill", "Autumn"]
-  screen = weigh(edit desk, ["Winter"])
+fn warned_about_winter() -> Game<Desk> {
+  var game = at_case(:apprentice, 2)
+  expect weigh(edit game, ["North"]).contains("2,756.18")
+  expect names_left(game) == ["River", "Mill", "Autumn"]
+  screen = weigh(edit game, ["Winter"])
   expect screen.contains(warning) and screen.contains("3 weighings left")
-  expect desk.weighings().size == 1
-  desk
+  expect game.state.weighings().size == 1
+  game
 }
 
 test "the clerk warns of a group in which no suspect has a sack, and a second w weighs it" {
-  var desk = warned_about_winter()
-  screen = play(edit desk, "w").text()
+  var game = warned_about_winter()
+  screen = game.press("w")
   expect screen.contains("2▸Winter") and screen.contains("2,147.31")
   expect screen.contains("2 weighings left") and not screen.contains(warning)
 }
 
 test "another key drops the warning and does its usual job" {
-  var desk = warned_about_winter()
-  expect not play(edit desk, "j").text().contains(warning)
-  expect desk.name_at_cursor() == :season(:spring)
-  screen = play(edit desk, "w").text()
+  var game = warned_about_winter()
+  expect not game.press("j").contains(warning)
+  expect game.state.name_at_cursor() == :season(:spring)
+  screen = game.press("w")
   expect screen.contains(warning) and screen.contains("3 weighings left")
-  expect weigh(edit desk, ["River"]).contains("1,983.73") and names_left(desk) == ["Mill"]
+  expect weigh(edit game, ["River"]).contains("1,983.73") and names_left(game) == ["Mill"]
 }
 
 test "w starts afresh after a key that does nothing, or a box that takes the next w" {
-  var desk = warned_about_winter()
+  var game = warned_about_winter()
   keys = each("z", "W", "\x17", "\x1b", "\x1b[15~", "\t", "dwd", "?w?", "awn", "qwn")
-  expect not play(edit desk, keys).text().contains(warning)
-  screen = play(edit desk, "w").text()
+  expect not game.press(keys).contains(warning)
+  screen = game.press("w")
   expect screen.contains(warning) and screen.contains("3 weighings left")
 }
 
 test "the clerk warns of a group in which the suspects have as many sacks as each other" {
-  var desk = Desk.new(:apprentice, 1)
-  _ = weigh(edit desk, ["North"])
-  expect names_left(desk) == ["River", "Mill"]
-  expect weigh(edit desk, ["Summer", "Winter"]).contains(warning)
-  expect play(edit desk, "w").text().contains("3,144.85")
+  var game = at_case(:apprentice, 1)
+  _ = weigh(edit game, ["North"])
+  expect names_left(game) == ["River", "Mill"]
+  expect weigh(edit game, ["Summer", "Winter"]).contains(warning)
+  expect game.press("w").contains("3,144.85")
 }
 
 test "there's no warning if the readings together could clear a name" {
-  var desk = Desk.new(:apprentice, 8)
-  _ = weigh(edit desk, ["North"])
-  expect names_left(desk) == ["North", "Spring"]
-  screen = weigh(edit desk, ["Abbot"])
+  var game = at_case(:apprentice, 8)
+  _ = weigh(edit game, ["North"])
+  expect names_left(game) == ["North", "Spring"]
+  screen = weigh(edit game, ["Abbot"])
   expect screen.contains("2,127.73") and not screen.contains(warning)
-  expect names_left(desk) == ["North"]
+  expect names_left(game) == ["North"]
 }
 
 test "an Assessor is warned of a group whose weight follows from the others" {
-  var desk = Desk.new(:assessor, 7)
-  expect weigh(edit desk, []).contains("6,685.99")
-  expect weigh(edit desk, ["Spring"]).contains("1,632.13")
-  screen = weigh(edit desk, ["Summer", "Autumn", "Winter"])
+  var game = at_case(:assessor, 7)
+  expect weigh(edit game, []).contains("6,685.99")
+  expect weigh(edit game, ["Spring"]).contains("1,632.13")
+  screen = weigh(edit game, ["Summer", "Autumn", "Winter"])
   expect screen.contains(warning) and screen.contains("2 weighings left")
-  expect play(edit desk, "w").text().contains("5,053.86")
+  expect game.press("w").contains("5,053.86")
 }
 
 test "a warning makes no difference to the stars, and doesn't replace a refusal" {
-  var desk = Desk.new(:apprentice, 350)
-  _ = weigh(edit desk, [])
-  _ = weigh(edit desk, ["Autumn"])
-  expect names_left(desk) == ["Autumn"]
+  var game = at_case(:apprentice, 350)
+  _ = weigh(edit game, [])
+  _ = weigh(edit game, ["Autumn"])
+  expect names_left(game) == ["Autumn"]
   for _ in 0..2 {
-    expect play(edit desk, "w").text().contains("You weighed exactly these sacks in weighing 2")
+    expect game.press("w").contains("You weighed exactly these sacks in weighing 2")
   }
 
-  expect weigh(edit desk, ["North"]).contains(warning)
-  expect play(edit desk, "lljjay").text().contains("★★★  Proved beyond doubt, with 2 weighings to")
+  expect weigh(edit game, ["North"]).contains(warning)
+  expect game.press("lljjay").contains("★★★  Proved beyond doubt, with 2 weighings to")
 }
 
 test "each refusal comes before the warning, and a second w doesn't override it" {
@@ -454,58 +445,58 @@ test "each refusal comes before the warning, and a second w doesn't override it"
     (" wcj way\rc", "The case is closed."),
   )
 
-  var desk = Desk.new(:apprentice, 1)
-  _ = play(edit desk, keys)
-  before = copy desk.audit
+  var game = at_case(:apprentice, 1)
+  _ = game.press(keys)
+  before = copy game.state.audit
   for _ in 0..2 {
-    screen = play(edit desk, "w").text()
-    expect screen.contains(refusal) and not screen.contains(warning) and desk.audit == before
+    screen = game.press("w")
+    expect screen.contains(refusal) and not screen.contains(warning) and game.state.audit == before
   }
 }
 
 test "names that are struck out by hand make no difference to the warning" {
-  var desk = Desk.new(:auditor, 3)
-  for name in copy desk.books().suspects[1..] {
-    move_to(edit desk, name)
-    _ = play(edit desk, "x")
+  var game = at_case(:auditor, 3)
+  for name in copy game.state.books().suspects[1..] {
+    move_to(edit game.state, name)
+    _ = game.press("x")
   }
 
-  expect desk.struck_names().size == 18 and not desk.struck_names().has(:shed(:north))
-  expect weigh(edit desk, []).contains("9,785.95")
-  expect weigh(edit desk, ["Spring", "Summer"]).contains("6,194.08")
-  expect weigh(edit desk, ["Autumn", "Winter"]).contains(warning)
-  expect play(edit desk, "w").text().contains("3,591.87")
+  expect game.state.struck_names().size == 18 and not game.state.struck_names().has(:shed(:north))
+  expect weigh(edit game, []).contains("9,785.95")
+  expect weigh(edit game, ["Spring", "Summer"]).contains("6,194.08")
+  expect weigh(edit game, ["Autumn", "Winter"]).contains(warning)
+  expect game.press("w").contains("3,591.87")
 }
 
 test "an Inspector gets no warning" {
-  var desk = Desk.new(:inspector, 12)
-  _ = weigh(edit desk, [])
-  _ = weigh(edit desk, ["Spring", "Summer"])
-  screen = weigh(edit desk, ["Autumn", "Winter"])
+  var game = at_case(:inspector, 12)
+  _ = weigh(edit game, [])
+  _ = weigh(edit game, ["Spring", "Summer"])
+  screen = weigh(edit game, ["Autumn", "Winter"])
   expect screen.contains("8,514.39") and screen.contains("0 weighings left")
   expect not screen.contains(warning)
 }
 
 // Accuses the first name, closes the verdict, and turns to the model solution.
-fn solved(rank: cases.Rank, number: cases.CaseNumber) -> Desk {
-  var desk = Desk.new(rank, number)
-  _ = play(edit desk, "ay\rs")
-  desk
+fn solved(rank: cases.Rank, number: cases.CaseNumber) -> Game<Desk> {
+  var game = at_case(rank, number)
+  _ = game.press("ay\rs")
+  game
 }
 
 test "case 8's model solution is two weighings, which earn three stars" {
   var closed = solved(:apprentice, 8)
-  expect closed.weighings().map(step => step.weight) == [2251_52, 851_18]
-  expect play(edit closed, "").text().contains("Selected: North/River, Abbot/Birch, Blue/Green ")
-  second = play(edit closed, "2").text()
+  expect closed.state.weighings().map(step => step.weight) == [2251_52, 851_18]
+  expect closed.press("").contains("Selected: North/River, Abbot/Birch, Blue/Green ")
+  second = closed.press("2")
   expect second.contains("Selected: Birch, Green ") and second.contains("2▸Birch, Green ")
 
-  var desk = Desk.new(:apprentice, 8)
-  expect weigh(edit desk, ["North", "River", "Abbot", "Birch", "Blue", "Green"])
+  var game = at_case(:apprentice, 8)
+  expect weigh(edit game, ["North", "River", "Abbot", "Birch", "Blue", "Green"])
     .contains("2,251.52")
-  expect weigh(edit desk, ["Birch", "Green"]).contains("851.18")
-  move_to(edit desk, :shed(:north))
-  expect play(edit desk, "ay").text().contains("★★★  Proved beyond doubt, with 2 weighings to")
+  expect weigh(edit game, ["Birch", "Green"]).contains("851.18")
+  move_to(edit game.state, :shed(:north))
+  expect game.press("ay").contains("★★★  Proved beyond doubt, with 2 weighings to")
 }
 
 test "at every rank, the model solution leaves out what's sure to clear nobody" {
@@ -517,9 +508,9 @@ test "at every rank, the model solution leaves out what's sure to clear nobody" 
     (:inspector, 12, [3225_49, 1515_43, 3224_64], "Black"),
   )
 
-  var desk = solved(rank, number)
-  expect desk.weighings().map(step => step.weight) == weights
-  screen = play(edit desk, "").text()
+  var game = solved(rank, number)
+  expect game.state.weighings().map(step => step.weight) == weights
+  screen = game.press("")
   expect weights.all(weight => screen.contains(wording.exact_kilos(weight)))
-  expect screen.count("×") == desk.books().suspects.size - 1 and screen.contains("] {source}")
+  expect screen.count("×") == game.state.books().suspects.size - 1 and screen.contains("] {source}")
 }
