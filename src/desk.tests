@@ -1,13 +1,12 @@
 // These press keys at random, and check the rules that have to hold whatever the player does.
 import random
-import extra/term_ui as ui
-import extra/tui { Frame, Run }
+import extra/tui { Run }
 import ./books { Weight }
 import ./depot { Depot, Theft }
 import ./evidence { check_method, check_playable }
 import ./notebook
+import ./playing { Game, at_case }
 import ./samples { dried_depot, robbed_depot, mixed_books, ticking, words_of }
-import ./view
 
 // Every key that the desk listens for.
 table Press  | bytes: Str {
@@ -41,11 +40,6 @@ type Presses = List<Press> where it.size <= 60
 
 type Percent = Int where 0 <= it <= 100
 
-fn press(edit session: ui.Session, edit desk: Desk, keys: Str) -> Frame {
-  session.send_keys(keys, uses_alt: false)
-  session.render((edit provider) => with ui.View = edit provider { _ = view.show(edit desk) })
-}
-
 // The same books and allowance, with another culprit. `taken` says what each sack would lack, and
 // `dried` how much each has dried beyond the least that it could.
 fn Desk.robbed_by(self, culprit: Source, taken: [Theft], dried: [Weight]) -> Desk {
@@ -66,16 +60,17 @@ fn Desk.even_drying(self, percent: Percent) -> List<Weight> {
 
 test "only w spends a weighing, and only y closes the case" (presses: Presses, is_closed: Bool) {
   set_time_limit(120s)
-  var desk = Desk.new(:apprentice, 2), session = ui.Session.new((80, 24))
-  if is_closed { _ = press(edit session, edit desk, " way\r") }
+  var game = at_case(:apprentice, 2)
+  if is_closed { _ = game.press(" way\r") }
   for key in presses {
-    before = copy desk.audit
-    _ = press(edit session, edit desk, key.bytes)
-    spent = before.weighings_left() - desk.audit.weighings_left()
+    before = copy game.state.audit
+    _ = game.press(key.bytes)
+    after = game.state.audit
+    spent = before.weighings_left() - after.weighings_left()
     match key {
-      :weigh => expect desk.audit == before or (spent == 1 and desk.audit.accused is none)
+      :weigh => expect after == before or (spent == 1 and after.accused is none)
       :yes => expect spent == 0
-      else => expect desk.audit == before
+      else => expect after == before
     }
   }
 }
@@ -101,10 +96,10 @@ fn advised_keys(screen: Str) -> List<Text> {
 
 // A refusal doesn't count as a change.
 fn Desk.after_key(take self, key: Str) -> Desk {
-  var session = ui.Session.new((80, 24))
-  _ = press(edit session, edit self, key)
-  @notice.clear()
-  self
+  var game = Game { state: self }
+  _ = game.press(key)
+  game.state.notice.clear()
+  game.state
 }
 
 test "every key that the advice names does something" {
@@ -115,18 +110,20 @@ test "every key that the advice names does something" {
   moves = ["j", "l", " ", " l l l l", "c", "\r", "\r\r", "\t", "\x1b", "w", "ww", "1"]
   var rng = random.new(1)
   for walk in 0..20 {
-    var desk = copy dealt, session = ui.Session.new((80, 24))
-    if walk == 0 { _ = press(edit session, edit desk, "ay\r") }
+    var game = Game { state: dealt }
+    if walk == 0 { _ = game.press("ay\r") }
     for _ in 0..15 {
-      screen = press(edit session, edit desk, moves[rng.below(moves.size)]).text()
-      for key in advised_keys(screen) { expect desk.after_key(key) != desk.after_key("z") }
+      screen = game.press(moves[rng.below(moves.size)])
+      for key in advised_keys(screen) {
+        expect game.state.after_key(key) != game.state.after_key("z")
+      }
     }
   }
 }
 
 // Everything that the player can see, with its colors and the terminal's cursor.
-fn look(edit session: ui.Session, edit desk: Desk, keys: Str) -> (List<List<Run>>, (Int, Int)?) {
-  frame = press(edit session, edit desk, keys)
+fn look(edit game: Game<Desk>, keys: Str) -> (List<List<Run>>, (Int, Int)?) {
+  frame = game.frame_after(keys)
   (frame.runs(), frame.cursor)
 }
 
@@ -143,24 +140,23 @@ test "until the scales differ, the screen is the same whoever is guilty and howe
   presses: Presses,
 ) {
   set_time_limit(120s)
-  var desk = Desk.new(rank, 1), session = ui.Session.new((80, 24))
-  suspects = desk.books().suspects
-  var other = desk.robbed_by(
+  dealt = Desk.new(rank, 1)
+  suspects = dealt.books().suspects
+  robbed = dealt.robbed_by(
     suspects[culprit % suspects.size],
-    desk.even_thefts(theft),
-    desk.even_drying(dried),
+    dealt.even_thefts(theft),
+    dealt.even_drying(dried),
   )
-  var other_session = ui.Session.new((80, 24))
+  var game = Game { state: dealt }, other = Game { state: robbed }
   for key in presses {
     if key is :weigh {
-      (after, other_after) = (desk.after_w(), other.after_w())
+      (after, other_after) = (game.state.after_w(), other.state.after_w())
       expect after.is_warning == other_after.is_warning
       if after.audit.weighings != other_after.audit.weighings { continue }
     }
 
-    if key is :yes and desk.dialog is some(:accusing(_)) { continue }
-    expect look(edit session, edit desk, key.bytes)
-      == look(edit other_session, edit other, key.bytes)
+    if key is :yes and game.state.dialog is some(:accusing(_)) { continue }
+    expect look(edit game, key.bytes) == look(edit other, key.bytes)
   }
 }
 
@@ -188,9 +184,9 @@ fn Desk.matching_losses(self, suspect: Source) -> (List<Theft>, List<Weight>) {
 const tour = ["", "w", "d", "d1", "x", "s", "\t", "\r", "\r", "\ta", "n?", "?q", "nc"]
 
 fn Desk.screens(take self, keys: Str) -> List<(List<List<Run>>, (Int, Int)?)> {
-  var session = ui.Session.new((80, 24))
-  _ = press(edit session, edit self, keys)
-  tour.map(step => look(edit session, edit self, step))
+  var game = Game { state: self }
+  _ = game.press(keys)
+  tour.map(step => look(edit game, step))
 }
 
 // Random keys seldom give two culprits the same shortage, so here the thefts are made to match.
@@ -204,8 +200,9 @@ test "the screen is the same for every suspect that the weighings leave" {
     "\t\r\rw\x1bj\rww\x1b\x1bj\r\rww\x1bj\rwwc\t",  // single sacks, until the allowance is spent
   )
 
-  var weighed = copy dealt, session = ui.Session.new((80, 24))
-  _ = press(edit session, edit weighed, keys)
+  var game = Game { state: dealt }
+  _ = game.press(keys)
+  weighed = game.state
   left = weighed.audit.suspects_left()
   expect not weighed.audit.weighings.is_empty() and left.size > 1
   screens = dealt.screens(keys)
@@ -227,20 +224,22 @@ test "the model solution can be ticked and weighed, and it wins whoever is guilt
   closed.accuse(:cart(:red))
   steps = (closed.verdict() else panic("it's closed")).solution
   for culprit in dealt.books().suspects {
-    var desk = dealt.robbed_by(culprit, dealt.even_thefts(1_50), dealt.even_drying(50))
-    var session = ui.Session.new((80, 24))
-    for step in steps {
-      for name in step.filter.ticked {
-        desk.move_to(name)
-        desk.toggle_tick()
-      }
-
-      _ = press(edit session, edit desk, "wwc")
+    var game = Game {
+      state: dealt.robbed_by(culprit, dealt.even_thefts(1_50), dealt.even_drying(50)),
     }
 
-    expect suspects_left(desk.books(), desk.audit.weighings) == [culprit]
-    desk.move_to(culprit)
-    expect press(edit session, edit desk, "ay").text().contains("Proved beyond doubt")
+    for step in steps {
+      for name in step.filter.ticked {
+        game.state.move_to(name)
+        game.state.toggle_tick()
+      }
+
+      _ = game.press("wwc")
+    }
+
+    expect suspects_left(game.state.books(), game.state.audit.weighings) == [culprit]
+    game.state.move_to(culprit)
+    expect game.press("ay").contains("Proved beyond doubt")
   }
 }
 
@@ -308,51 +307,47 @@ test "the clerk says when drying could explain a loss, and calls names innocent 
 }
 
 test "an Assessor sees for free what a selection's drying could hide, in all and by season" {
-  var desk = mixed_desk(), session = ui.Session.new((80, 24))
-  screen = press(edit session, edit desk, "").text()
+  var game = Game { state: mixed_desk() }
+  screen = game.press("")
   expect screen.contains("22.00 to 33.00 kg, which could hide 11 robbed sacks")
-  drying_table = words_of(press(edit session, edit desk, "d").text())
+  drying_table = game.words_after("d")
   expect drying_table.contains("Spring 10 months 4 to 8% 200 8.00 to 16.00 4 of 4")
   expect drying_table.contains("Autumn 4 months 3 to 4% 300 9.00 to 12.00 3 of 6")
   expect drying_table.contains("Winter 1 month 1% 500 5.00 0 of 10")
   expect drying_table.contains("In all 1,000 22.00 to 33.00 11 of 20")
-  winter = press(edit session, edit desk, "dllj ").text()
+  winter = game.press("dllj ")
   expect winter.contains(" 5.00 kg, which could hide no robbed sacks")
-  spring = press(edit session, edit desk, "c\t\r").text()
+  spring = game.press("c\t\r")
   expect spring.contains("2.00 to 4.00 kg, which could hide 1 robbed sack.")
-  expect desk.audit.weighings_left() == 4
+  expect game.state.audit.weighings_left() == 4
 }
 
 test "after the verdict, and not before, an Assessor sees a weighing's true drying and theft" {
-  var desk = mixed_desk(), session = ui.Session.new((80, 24))
-  weighed = press(edit session, edit desk, "w").text()
+  var game = Game { state: mixed_desk() }
+  weighed = game.press("w")
   expect words_of(weighed).contains("1,000 959.50 40.50 22.00–33.00 7.50–18.50")
   expect weighed.contains("4 to 18 sacks here")
   for keys in ["", "d", "ds", "a"] {
-    screen = press(edit session, edit desk, keys).text()
+    screen = game.press(keys)
     expect not screen.contains("28.50") and not screen.contains("In truth")
   }
 
-  closed = press(edit session, edit desk, "y\r").text()
+  closed = game.press("y\r")
   expect closed.contains("weighing 1 lost 28.50 kg to drying and 12.00 kg to theft.")
   expect closed.contains("22.00–33.00") and closed.contains("7.50–18.50")
 
   // The model solution weighs Winter, and then Birch's 2 sacks from Autumn.
-  expect press(edit session, edit desk, "s")
-    .text()
-    .contains("1 lost 5.00 kg to drying and 0.00 kg to")
-  expect press(edit session, edit desk, "2")
-    .text()
-    .contains("2 lost 3.50 kg to drying and 0.00 kg to")
-  expect press(edit session, edit desk, "c").text().contains("number to see its true drying")
+  expect game.press("s").contains("1 lost 5.00 kg to drying and 0.00 kg to")
+  expect game.press("2").contains("2 lost 3.50 kg to drying and 0.00 kg to")
+  expect game.press("c").contains("number to see its true drying")
 }
 
 // No dealt depot has wider figures than this one, of 280 sacks.
 test "an Assessor's widest figures fit the smallest screen" {
-  var books = mixed_books(), session = ui.Session.new((80, 24))
+  var books = mixed_books()
   books.sacks = List.filled(14, books.sacks).join([])
   for at in 0..280 { books.sacks[at].receipt.stack = at + 1 }
-  var desk = mixed_desk_of(robbed_depot(books, :shed(:north), [2_00; 280]))
+  var game = Game { state: mixed_desk_of(robbed_depot(books, :shed(:north), [2_00; 280])) }
   (keys, expected) = each(
     ("", "308.00 to 462.00 kg, which could hide 154 robbed sacks."),
     ("w", "The whole depot 14,000 13,132.00 868.00 308.00–462.00 406.00–560.00"),
@@ -362,7 +357,7 @@ test "an Assessor's widest figures fit the smallest screen" {
     ("\t\x1b[F\r\rw", "1▸Stack 280, sack 1 50"),
   )
 
-  screen = press(edit session, edit desk, keys).text()
+  screen = game.press(keys)
   expect words_of(screen).contains(expected) and not screen.contains("…")
 }
 
@@ -371,10 +366,12 @@ test "there's no warning if another reading would clear a name, whatever the tru
   // North leaves River, Mill and Autumn, who have 17, 21 and 17 of Abbot's sacks.
   (theft, left) = each((1_50, 3), (2_00, 1))
   dealt = Desk.new(:apprentice, 2)
-  var desk = dealt.robbed_by(:shed(:mill), dealt.even_thefts(theft), dealt.even_drying(0))
-  var session = ui.Session.new((80, 24))
-  expect press(edit session, edit desk, " wcl w").text().contains("2 weighings left")
-  expect desk.audit.suspects_left().size == left
+  var game = Game {
+    state: dealt.robbed_by(:shed(:mill), dealt.even_thefts(theft), dealt.even_drying(0)),
+  }
+
+  expect game.press(" wcl w").contains("2 weighings left")
+  expect game.state.audit.suspects_left().size == left
 }
 
 test "a warning is free, only holds up a weighing that clears nobody, and yields to a second w" (

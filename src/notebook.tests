@@ -1,19 +1,13 @@
 import random
 import ./books { Filter }
 import ./cases { Rank }
-import ./view
-
-fn screen_of(take desk: Desk, columns: Int, keys: Str = "") -> Text {
-  var session = ui.Session.new((columns, 24))
-  session.send_keys(keys, uses_alt: false)
-  session
-    .render((edit provider) => with ui.View = edit provider { _ = view.show(edit desk) })
-    .text()
-}
+import ./playing { Game }
 
 // The notebook's column of names, with the spaces that fill it.
 fn name_cells(desk: Desk, columns: Int) -> List<Text> {
-  lines = screen_of(desk, columns).lines().map(line => "{line}")
+  var game = Game { state: desk }
+  game.session.resize((columns, 24))
+  lines = game.press("").lines().map(line => "{line}")
   top = lines.find_where(line => line.contains(" Group ")) else panic("there's no notebook")
   end = lines[top].cut_text("  Books").0.char_count()
   lines[top + 1..][..desk.weighings().size].map(line => {
@@ -73,7 +67,7 @@ test "two pairs of lines that end alike still read alike, and a number shows a l
 
   expect shown_names(desk)
     == ["…Crane, Summer", "…Crane, Autumn", "…Crane, Summer", "…Crane, Autumn"]
-  expect screen_of(desk, 80, "1").contains("Selected: North/River/Mill, Abbot/Birch/Crane, ")
+  expect Game { state: desk }.press("1").contains("Selected: North/River/Mill, Abbot/Birch/Crane, ")
 }
 
 test "the model solution's lines are told apart too" {

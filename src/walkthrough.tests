@@ -1,6 +1,5 @@
-import extra/term_ui as ui
 import ./cases { Rank }
-import ./view
+import ./playing { Game, at_case }
 
 test "the walkthrough wins a dealt case" (number: cases.CaseNumber) {
   set_time_limit(120s)
@@ -32,17 +31,10 @@ test "the cursor reaches every name, at every rank" {
 
 // The proof stops at the desk's methods. This player has only the keys, the smallest screen and a
 // pencil, and uses none of the game's arithmetic.
-type Player { desk: Desk, session: ui.Session, column: Int = 0, row: Int = 0 }
+type Player { game: Game<Desk>, column: Int = 0, row: Int = 0 }
 
 // A name as the books show it, with its number of selected sacks.
 data Entry { title: Text, column: Int, row: Int, sacks: Int }
-
-fn Player.press(edit self, keys: Str) -> Text {
-  @session.send_keys(keys, uses_alt: false)
-  @session
-    .render((edit provider) => with ui.View = edit provider { _ = view.show(edit @desk) })
-    .text()
-}
 
 fn read_entries(screen: Str) -> List<Entry> {
   var entries = List<Entry>()
@@ -70,14 +62,14 @@ fn figure(text: Str) -> Int {
 }
 
 // The words that come after `start` on the screen.
-fn words_after(screen: Str, start: Str) -> List<Str> {
+fn words_following(screen: Str, start: Str) -> List<Str> {
   (screen.cut_text(start).1 else panic("the screen doesn't show {start}")).words().list()
 }
 
 // The least and the most drying, from each season's rates and booked weight.
 fn read_drying(drying_table: Str) -> (Int, Int) {
   seasons = ["10 months", "7 months", "4 months", "1 month"].map(age => {
-    match words_after(drying_table, age) {
+    match words_following(drying_table, age) {
       [least, "to", most, kilos, ..] =>
         (figure(least) * figure(kilos), figure(most) * figure(kilos))
       words => (figure(words[0]) * figure(words[1]), figure(words[0]) * figure(words[1]))
@@ -104,19 +96,19 @@ fn Player.keys_to(edit self, entries: [Entry], title: Str) -> Text {
 }
 
 fn solve_from_screen(rank: Rank, number: cases.CaseNumber) {
-  var player = Player { desk: Desk.new(rank, number), session: ui.Session.new((80, 24)) }
-  entries = read_entries(player.press(""))
+  var player = Player { game: at_case(rank, number) }
+  entries = read_entries(player.game.press(""))
   var left = entries.map(entry => entry.title)
-  for filter in copy player.desk.audit.method() {
+  for filter in copy player.game.state.audit.method() {
     var keys = "c"
     for name in filter.ticked { keys.add(player.keys_to(entries, name.title()) + " ") }
-    var weighed = player.press(keys + "w")
-    if weighed.contains("Press w again") { weighed = player.press("w") }
-    drying_table = player.press("d")
-    _ = player.press("d")
+    var weighed = player.game.press(keys + "w")
+    if weighed.contains("Press w again") { weighed = player.game.press("w") }
+    drying_table = player.game.press("d")
+    _ = player.game.press("d")
 
     (least, most) = read_drying(drying_table)
-    lost = figure(words_after(drying_table, "sacks had lost")[0])
+    lost = figure(words_following(drying_table, "sacks had lost")[0])
     for entry in read_entries(weighed) {
       if not (least + 1_00 * entry.sacks <= lost <= most + 2_00 * entry.sacks) {
         left.retain(name => name != entry.title)
@@ -125,7 +117,7 @@ fn solve_from_screen(rank: Rank, number: cases.CaseNumber) {
 
     // The clerk, if there is one, has to agree with the pencil.
     if rank.is_drying_worked_out {
-      line = words_after(weighed, "▸").split_where(word => word == "│")[0].last_items(2)
+      line = words_following(weighed, "▸").split_where(word => word == "│")[0].last_items(2)
       expect read_range(line[0]) == (least, most)
       expect read_range(line[1]) == (max(lost - most, 0), lost - least)
       expect (line[1] == "none") == (lost == least)
@@ -136,16 +128,16 @@ fn solve_from_screen(rank: Rank, number: cases.CaseNumber) {
       unstruck = entries.map(entry => entry.title).filter(title => not weighed.contains("×{title}"))
       expect unstruck.all(title => left.has(title))
       expect Set.of(unstruck)
-        == Set.of(player.desk.audit.suspects_left().map(name => "{name.title()}"))
+        == Set.of(player.game.state.audit.suspects_left().map(name => "{name.title()}"))
     }
   }
 
   expect left.size == 1
-  verdict = player.press(player.keys_to(entries, left[0]) + "ay")
+  verdict = player.game.press(player.keys_to(entries, left[0]) + "ay")
   expect verdict.contains("You're right") and verdict.contains("Proved beyond doubt")
 
   // The model solution clears everyone else too.
-  solution = player.press("\rs")
+  solution = player.game.press("\rs")
   expect solution.count("×") == entries.size - 1 and solution.contains("] {left[0]}")
 }
 
