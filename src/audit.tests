@@ -1,15 +1,10 @@
-import ./evidence { check_method, check_playable }
-import ./samples { robbed_depot, small_books, small_method }
+import ./samples { audit_of, robbed_depot, small_books, small_method }
 
 fn stack(number: Size) -> Filter { Filter { scope: :stack(number) } }
 
 // Birch takes 1.5 kg from each sack, and there are four weighings.
 fn small_audit() -> Audit {
-  robbed = robbed_depot(small_books(), :supplier(:birch), [1_50; 7])
-  method = small_method()
-  if not check_method(robbed.books, method) { panic("the sample's method is complete") }
-  if not check_playable(robbed.books, method) { panic("the sample's method is playable") }
-  Audit.new(robbed, method, 4)
+  audit_of(robbed_depot(small_books(), :supplier(:birch), [1_50; 7]), small_method())
 }
 
 test "the whole allowance can be spent, and no more" {

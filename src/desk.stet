@@ -233,11 +233,11 @@ pub fn Desk.weigh(edit self) {
   }
 }
 
-// Selects the group of an earlier weighing again.
-pub fn Desk.recall(edit self, weighing: Weighing) {
+// Selects a group at one stroke, as when the player goes back to an earlier weighing.
+pub fn Desk.select(edit self, take filter: Filter) {
   claim @audit == old @audit
 
-  @filter = weighing.filter
+  @filter = filter
   @receipt_row = 0
 }
 
@@ -285,5 +285,5 @@ pub fn Desk.toggle_solution(edit self) {
     none
   }
 
-  if @weighings().first() is some(first) { @recall(first) }
+  if @weighings().first() is some(first) { @select(first.filter) }
 }

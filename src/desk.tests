@@ -3,10 +3,10 @@ import random
 import extra/tui { Run }
 import ./books { Weight }
 import ./depot { Depot, Theft }
-import ./evidence { check_method, check_playable }
 import ./notebook
 import ./playing { Game, at_case }
-import ./samples { dried_depot, robbed_depot, mixed_books, ticking, words_of }
+import ./samples { audit_of, dried_depot, mixed_books, robbed_depot, ticking, words_of }
+import ./walkthrough { move_to }
 
 // Every key that the desk listens for.
 table Press  | bytes: Str {
@@ -43,19 +43,15 @@ type Percent = Int where 0 <= it <= 100
 // The same books and allowance, with another culprit. `taken` says what each sack would lack, and
 // `dried` how much each has dried beyond the least that it could.
 fn Desk.robbed_by(self, culprit: Source, taken: [Theft], dried: [Weight]) -> Desk {
-  method = copy @audit.method()
   robbed = dried_depot(@books(), culprit, taken, dried)
-  if not check_method(robbed.books, method) { panic("a method depends only on the books") }
-  if not check_playable(robbed.books, method) { panic("a method depends only on the books") }
-  if method.size > @audit.allowance { panic("a method fits its allowance") }
-  Desk { ..self, audit: Audit.new(robbed, method, @audit.allowance) }
+  Desk { ..self, audit: audit_of(robbed, @audit.method(), @audit.allowance) }
 }
 
-fn Desk.even_thefts(self, theft: Theft) -> List<Theft> { List.filled(@books().sacks.size, theft) }
-
-// Each sack has dried this far along its range.
-fn Desk.even_drying(self, percent: Percent) -> List<Weight> {
-  @books().sacks.map(sack => sack.leeway(@books().year) * percent / 100)
+// Each of the culprit's sacks lacks `theft`, and every sack has dried this far along its range.
+fn Desk.evenly_robbed_by(self, culprit: Source, theft: Theft, dried: Percent) -> Desk {
+  sacks = @books().sacks
+  dryings = sacks.map(sack => sack.leeway(@books().year) * dried / 100)
+  @robbed_by(culprit, List.filled(sacks.size, theft), dryings)
 }
 
 test "only w spends a weighing, and only y closes the case" (presses: Presses, is_closed: Bool) {
@@ -142,11 +138,7 @@ test "until the scales differ, the screen is the same whoever is guilty and howe
   set_time_limit(120s)
   dealt = Desk.new(rank, 1)
   suspects = dealt.books().suspects
-  robbed = dealt.robbed_by(
-    suspects[culprit % suspects.size],
-    dealt.even_thefts(theft),
-    dealt.even_drying(dried),
-  )
+  robbed = dealt.evenly_robbed_by(suspects[culprit % suspects.size], theft, dried)
   var game = Game { state: dealt }, other = Game { state: robbed }
   for key in presses {
     if key is :weigh {
@@ -163,7 +155,7 @@ test "until the scales differ, the screen is the same whoever is guilty and howe
 // Thefts and drying by which this suspect would give the same readings. The groups mustn't share
 // any sacks.
 fn Desk.matching_losses(self, suspect: Source) -> (List<Theft>, List<Weight>) {
-  var thefts = @even_thefts(1_00), dried = @even_drying(0)
+  var thefts = @books().sacks.map(_ => Theft(1_00)), dried = @books().sacks.map(_ => 0)
   for weighing in @audit.weighings {
     var rest = weighing.shortage(@books()) - 1_00 * @books().count(weighing.filter, suspect)
     for at, sack in @books().sacks {
@@ -212,11 +204,6 @@ test "the screen is the same for every suspect that the weighings leave" {
   }
 }
 
-fn Desk.move_to(edit self, name: Source) {
-  while @name_at_cursor().facet() != name.facet() { @move_cursor(1, 0) }
-  while @name_at_cursor() != name { @move_cursor(0, 1) }
-}
-
 test "the model solution can be ticked and weighed, and it wins whoever is guilty" {
   set_time_limit(120s)
   dealt = Desk.new(each(Rank.all), 3)
@@ -224,13 +211,10 @@ test "the model solution can be ticked and weighed, and it wins whoever is guilt
   closed.accuse(:cart(:red))
   steps = (closed.verdict() else panic("it's closed")).solution
   for culprit in dealt.books().suspects {
-    var game = Game {
-      state: dealt.robbed_by(culprit, dealt.even_thefts(1_50), dealt.even_drying(50)),
-    }
-
+    var game = Game { state: dealt.evenly_robbed_by(culprit, 1_50, 50) }
     for step in steps {
       for name in step.filter.ticked {
-        game.state.move_to(name)
+        move_to(edit game.state, name)
         game.state.toggle_tick()
       }
 
@@ -238,7 +222,7 @@ test "the model solution can be ticked and weighed, and it wins whoever is guilt
     }
 
     expect suspects_left(game.state.books(), game.state.audit.weighings) == [culprit]
-    game.state.move_to(culprit)
+    move_to(edit game.state, culprit)
     expect game.press("ay").contains("Proved beyond doubt")
   }
 }
@@ -263,7 +247,7 @@ test "an Assessor's method leaves just the source, at the extremes of theft and 
   dealt = Desk.new(:assessor, each(1..=5))
   for culprit in dealt.books().suspects {
     for (theft, dried) in [(1_00, 0), (1_00, 100), (2_00, 0), (2_00, 100)] {
-      var audit = dealt.robbed_by(culprit, dealt.even_thefts(theft), dealt.even_drying(dried)).audit
+      var audit = dealt.evenly_robbed_by(culprit, theft, dried).audit
       for filter in dealt.audit.method() { audit.weigh(filter) }
       expect audit.suspects_left() == [culprit]
     }
@@ -283,9 +267,7 @@ fn mixed_desk_of(take robbed: Depot) -> Desk {
     ticking([:season(:autumn), :supplier(:abbot)]),
     ticking([:season(:autumn), :supplier(:birch)]),
   ]
-  if not check_method(robbed.books, method) { panic("the sample's method is complete") }
-  if not check_playable(robbed.books, method) { panic("the sample's method is playable") }
-  Desk { rank: :assessor, number: 1, audit: Audit.new(robbed, method, 4) }
+  Desk { rank: :assessor, number: 1, audit: audit_of(robbed, method) }
 }
 
 test "the clerk says when drying could explain a loss, and calls names innocent only if no theft fits" {
@@ -366,10 +348,7 @@ test "there's no warning if another reading would clear a name, whatever the tru
   // North leaves River, Mill and Autumn, who have 17, 21 and 17 of Abbot's sacks.
   (theft, left) = each((1_50, 3), (2_00, 1))
   dealt = Desk.new(:apprentice, 2)
-  var game = Game {
-    state: dealt.robbed_by(:shed(:mill), dealt.even_thefts(theft), dealt.even_drying(0)),
-  }
-
+  var game = Game { state: dealt.evenly_robbed_by(:shed(:mill), theft, 0) }
   expect game.press(" wcl w").contains("2 weighings left")
   expect game.state.audit.suspects_left().size == left
 }
@@ -384,7 +363,7 @@ test "a warning is free, only holds up a weighing that clears nobody, and yields
   for ticks in groups {
     desk.clear_ticks()
     for tick in ticks {
-      desk.move_to(suspects[tick % suspects.size])
+      move_to(edit desk, suspects[tick % suspects.size])
       desk.toggle_tick()
     }
 

@@ -26,7 +26,7 @@ pub fn show(edit desk: Desk) {
   })
 
   for at, weighing in weighings {
-    if ui.is_pressed(:char(Char(u8('1' + at)))) { desk.recall(weighing) }
+    if ui.is_pressed(:char(Char(u8('1' + at)))) { desk.select(weighing.filter) }
   }
 }
 

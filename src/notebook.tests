@@ -1,7 +1,7 @@
 import random
 import ./books { Filter }
 import ./cases { Rank }
-import ./playing { Game }
+import ./playing { Game, at_case, weigh, weigh_past_warning }
 
 // The notebook's column of names, with the spaces that fill it.
 fn name_cells(desk: Desk, columns: Int) -> List<Text> {
@@ -19,28 +19,16 @@ fn shown_names(desk: Desk, columns: Int = 80) -> List<Text> {
   name_cells(desk, columns).map(cell => "{cell.trim()}")
 }
 
-// Weighs the group past any warning.
-fn weigh_group(edit desk: Desk, filter: Filter) {
-  desk.recall(Weighing { filter, weight: 0 })  // This only selects the group.
-  desk.weigh()
-  if desk.is_warning { desk.weigh() }
-}
-
-fn weigh_names(edit desk: Desk, titles: Str) {
-  ticked = desk.books().suspects.filter(name => titles.words().has(name.title()))
-  weigh_group(edit desk, Filter { ticked })
-}
-
 test "lines that would read the same start at the last name that they share" {
-  var desk = Desk.new(:assessor, 7)
-  weigh_names(edit desk, "North River Mill Summer")
-  expect shown_names(desk) == ["North/River/Mill,…"]
-  weigh_names(edit desk, "North River Mill Autumn")
-  expect shown_names(desk) == ["…Mill, Summer", "…Mill, Autumn"]
-  weigh_names(edit desk, "North River Tithe Winter")
-  expect shown_names(desk) == ["…Mill, Summer", "…Mill, Autumn", "North/River/Tithe…"]
-  expect desk.weighings().map(weighing => weighing.weight) == [1078_28, 2042_28, 966_41]
-  expect shown_names(desk, 100)
+  var game = at_case(:assessor, 7)
+  _ = weigh(edit game, "North River Mill Summer", anyway: true)
+  expect shown_names(game.state) == ["North/River/Mill,…"]
+  _ = weigh(edit game, "North River Mill Autumn", anyway: true)
+  expect shown_names(game.state) == ["…Mill, Summer", "…Mill, Autumn"]
+  _ = weigh(edit game, "North River Tithe Winter", anyway: true)
+  expect shown_names(game.state) == ["…Mill, Summer", "…Mill, Autumn", "North/River/Tithe…"]
+  expect game.state.weighings().map(weighing => weighing.weight) == [1078_28, 2042_28, 966_41]
+  expect shown_names(game.state, 100)
     == ["North/River/Mill, Summer", "North/River/Mill, Autumn", "North/River/Tithe, Winter"]
 }
 
@@ -52,22 +40,25 @@ test "a shortened line goes by whole names, and by the most similar line" {
     (["Spring Summer Autumn", "Winter"], ["…Mill, Spring/Sum…", "…Mill, Winter"]),
   )
 
-  var desk = Desk.new(:assessor, 7)
-  for titles in groups { weigh_names(edit desk, "North River Mill {titles}") }
-  expect shown_names(desk) == expected
+  var game = at_case(:assessor, 7)
+  for titles in groups {
+    _ = weigh(edit game, "North River Mill {titles}", anyway: true)
+  }
+
+  expect shown_names(game.state) == expected
 }
 
 test "two pairs of lines that end alike still read alike, and a number shows a line's ticks" {
-  var desk = Desk.new(:assessor, 7)
+  var game = at_case(:assessor, 7)
   for sheds in ["North River Mill", "North River Tithe"] {
     for season in ["Summer", "Autumn"] {
-      weigh_names(edit desk, "{sheds} Abbot Birch Crane {season}")
+      _ = weigh(edit game, "{sheds} Abbot Birch Crane {season}", anyway: true)
     }
   }
 
-  expect shown_names(desk)
+  expect shown_names(game.state)
     == ["…Crane, Summer", "…Crane, Autumn", "…Crane, Summer", "…Crane, Autumn"]
-  expect Game { state: desk }.press("1").contains("Selected: North/River/Mill, Abbot/Birch/Crane, ")
+  expect game.press("1").contains("Selected: North/River/Mill, Abbot/Birch/Crane, ")
 }
 
 test "the model solution's lines are told apart too" {
@@ -103,7 +94,7 @@ fn check_similar_groups(take desk: Desk, columns: Int, edit rng: random.Rng) {
   var filter = Filter { ticked: suspects.filter(_ => rng.below(4) > 0) }
   for _ in 0..desk.rank.allowance {
     filter.toggle(suspects[rng.below(suspects.size)])
-    weigh_group(edit desk, filter)
+    weigh_past_warning(edit desk, filter)
     whole = desk.weighings().map(weighing => wording.group_name(desk.books(), weighing.filter))
     cells = name_cells(desk, columns)
     for at, cell in cells {

@@ -2,10 +2,12 @@
 import extra/term_ui as ui
 import extra/tui { Frame }
 import ./app { App }
+import ./books { Filter }
 import ./cases { CaseNumber, Rank }
 import ./desk { Desk }
 import ./samples { words_of }
 import ./view
+import ./walkthrough { move_to }
 
 // What a test can play: the whole program, or a single case that can't be left.
 pub trait Screen { show(edit self, edit provider: ui.ViewProvider) }
@@ -50,3 +52,23 @@ pub fn Game.resize<T: Screen>(edit self, columns: Int, rows: Int = 24) -> Text {
 
 // Plays Apprentice case 1, whose source is the River shed.
 pub fn case_1_after(keys: Str) -> Text { at_case(:apprentice, 1).press(keys) }
+
+// Ticks just these names, such as "North River Winter", and presses w. A warning is left
+// showing, unless `anyway` is true.
+pub fn weigh(edit game: Game<Desk>, titles: Str, anyway: Bool = false) -> Text {
+  _ = game.press("c")
+  for title in titles.words() {
+    name = copy game.state.books().suspects.first_where(suspect => suspect.title() == title)
+    move_to(edit game.state, name else panic("{title} isn't in the books"))
+    _ = game.press(" ")
+  }
+
+  screen = game.press("w")
+  if anyway and game.state.is_warning { game.press("w") } else { screen }
+}
+
+pub fn weigh_past_warning(edit desk: Desk, filter: Filter) {
+  desk.select(filter)
+  desk.weigh()
+  if desk.is_warning { desk.weigh() }
+}

@@ -1,7 +1,6 @@
 // These play with no terminal, mostly in Apprentice case 1. Its source is the River shed.
 import ./cases
-import ./evidence
-import ./playing { Game, at_case, case_1_after }
+import ./playing { Game, at_case, case_1_after, weigh, weigh_past_warning }
 import ./samples { words_of }
 import ./walkthrough { move_to }
 
@@ -295,12 +294,7 @@ test "a weighing's number selects a stack or a sack again" {
 
 test "without a clerk to strike out names, nobody points out the last suspect" {
   var game = at_case(each(:auditor, :inspector, :assessor), 1)
-  for filter in copy game.state.audit.method() {
-    game.state.recall(evidence.Weighing { filter, weight: 0 })  // This only selects the group.
-    game.state.weigh()
-    if game.state.is_warning { game.state.weigh() }
-  }
-
+  for filter in copy game.state.audit.method() { weigh_past_warning(edit game.state, filter) }
   expect game.state.audit.suspects_left().size == 1
   expect not game.press("").contains("is left")
 }
@@ -323,7 +317,7 @@ test "an Assessor's model solution can be played again, with the same weights" {
   expect first.press("").contains("4 weighings left")
   expect first.press("ay\rs").contains("A model solution")
   for step in first.state.weighings() {
-    second.state.recall(step)
+    second.state.select(step.filter)
     _ = second.press("w")
   }
 
@@ -347,17 +341,6 @@ test "an Assessor's notebook and drying table give ranges" {
 
 const warning = "This weighing would clear nobody. Press w again to weigh it anyway."
 
-// Ticks just these names, and presses w once.
-fn weigh(edit game: Game<Desk>, titles: [Str]) -> Text {
-  _ = game.press("c")
-  for name in game.state.books().suspects.filter(name => titles.has(name.title())) {
-    move_to(edit game.state, name)
-    _ = game.press(" ")
-  }
-
-  game.press("w")
-}
-
 fn names_left(game: Game<Desk>) -> List<Str> {
   game.state.audit.suspects_left().map(name => name.title())
 }
@@ -365,9 +348,9 @@ fn names_left(game: Game<Desk>) -> List<Str> {
 // None of the names that North leaves has a sack from Winter.
 fn warned_about_winter() -> Game<Desk> {
   var game = at_case(:apprentice, 2)
-  expect weigh(edit game, ["North"]).contains("2,756.18")
+  expect weigh(edit game, "North").contains("2,756.18")
   expect names_left(game) == ["River", "Mill", "Autumn"]
-  screen = weigh(edit game, ["Winter"])
+  screen = weigh(edit game, "Winter")
   expect screen.contains(warning) and screen.contains("3 weighings left")
   expect game.state.weighings().size == 1
   game
@@ -386,7 +369,7 @@ test "another key drops the warning and does its usual job" {
   expect game.state.name_at_cursor() == :season(:spring)
   screen = game.press("w")
   expect screen.contains(warning) and screen.contains("3 weighings left")
-  expect weigh(edit game, ["River"]).contains("1,983.73") and names_left(game) == ["Mill"]
+  expect weigh(edit game, "River").contains("1,983.73") and names_left(game) == ["Mill"]
 }
 
 test "w starts afresh after a key that does nothing, or a box that takes the next w" {
@@ -399,40 +382,40 @@ test "w starts afresh after a key that does nothing, or a box that takes the nex
 
 test "the clerk warns of a group in which the suspects have as many sacks as each other" {
   var game = at_case(:apprentice, 1)
-  _ = weigh(edit game, ["North"])
+  _ = weigh(edit game, "North")
   expect names_left(game) == ["River", "Mill"]
-  expect weigh(edit game, ["Summer", "Winter"]).contains(warning)
+  expect weigh(edit game, "Summer Winter").contains(warning)
   expect game.press("w").contains("3,144.85")
 }
 
 test "there's no warning if the readings together could clear a name" {
   var game = at_case(:apprentice, 8)
-  _ = weigh(edit game, ["North"])
+  _ = weigh(edit game, "North")
   expect names_left(game) == ["North", "Spring"]
-  screen = weigh(edit game, ["Abbot"])
+  screen = weigh(edit game, "Abbot")
   expect screen.contains("2,127.73") and not screen.contains(warning)
   expect names_left(game) == ["North"]
 }
 
 test "an Assessor is warned of a group whose weight follows from the others" {
   var game = at_case(:assessor, 7)
-  expect weigh(edit game, []).contains("6,685.99")
-  expect weigh(edit game, ["Spring"]).contains("1,632.13")
-  screen = weigh(edit game, ["Summer", "Autumn", "Winter"])
+  expect weigh(edit game, "").contains("6,685.99")
+  expect weigh(edit game, "Spring").contains("1,632.13")
+  screen = weigh(edit game, "Summer Autumn Winter")
   expect screen.contains(warning) and screen.contains("2 weighings left")
   expect game.press("w").contains("5,053.86")
 }
 
 test "a warning makes no difference to the stars, and doesn't replace a refusal" {
   var game = at_case(:apprentice, 350)
-  _ = weigh(edit game, [])
-  _ = weigh(edit game, ["Autumn"])
+  _ = weigh(edit game, "")
+  _ = weigh(edit game, "Autumn")
   expect names_left(game) == ["Autumn"]
   for _ in 0..2 {
     expect game.press("w").contains("You weighed exactly these sacks in weighing 2")
   }
 
-  expect weigh(edit game, ["North"]).contains(warning)
+  expect weigh(edit game, "North").contains(warning)
   expect game.press("lljjay").contains("★★★  Proved beyond doubt, with 2 weighings to")
 }
 
@@ -462,17 +445,17 @@ test "names that are struck out by hand make no difference to the warning" {
   }
 
   expect game.state.struck_names().size == 18 and not game.state.struck_names().has(:shed(:north))
-  expect weigh(edit game, []).contains("9,785.95")
-  expect weigh(edit game, ["Spring", "Summer"]).contains("6,194.08")
-  expect weigh(edit game, ["Autumn", "Winter"]).contains(warning)
+  expect weigh(edit game, "").contains("9,785.95")
+  expect weigh(edit game, "Spring Summer").contains("6,194.08")
+  expect weigh(edit game, "Autumn Winter").contains(warning)
   expect game.press("w").contains("3,591.87")
 }
 
 test "an Inspector gets no warning" {
   var game = at_case(:inspector, 12)
-  _ = weigh(edit game, [])
-  _ = weigh(edit game, ["Spring", "Summer"])
-  screen = weigh(edit game, ["Autumn", "Winter"])
+  _ = weigh(edit game, "")
+  _ = weigh(edit game, "Spring Summer")
+  screen = weigh(edit game, "Autumn Winter")
   expect screen.contains("8,514.39") and screen.contains("0 weighings left")
   expect not screen.contains(warning)
 }
@@ -492,9 +475,8 @@ test "case 8's model solution is two weighings, which earn three stars" {
   expect second.contains("Selected: Birch, Green ") and second.contains("2▸Birch, Green ")
 
   var game = at_case(:apprentice, 8)
-  expect weigh(edit game, ["North", "River", "Abbot", "Birch", "Blue", "Green"])
-    .contains("2,251.52")
-  expect weigh(edit game, ["Birch", "Green"]).contains("851.18")
+  expect weigh(edit game, "North River Abbot Birch Blue Green").contains("2,251.52")
+  expect weigh(edit game, "Birch Green").contains("851.18")
   move_to(edit game.state, :shed(:north))
   expect game.press("ay").contains("★★★  Proved beyond doubt, with 2 weighings to")
 }
