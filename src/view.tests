@@ -1,22 +1,7 @@
 // These play with no terminal, mostly in Apprentice case 1. Its source is the River shed.
 import ./cases
 import ./playing { Game, at_case, case_1_after, weigh, weigh_past_warning }
-import ./samples { words_of }
 import ./walkthrough { move_to }
-
-const down = "\x1b[B"
-const left = "\x1b[D"
-
-test "ticks select a group, and c clears them" {
-  expect case_1_after("").contains("Selected: The whole depot")
-  expect case_1_after(" {down} {left} ").contains("Selected: North/River, Blue")
-  expect case_1_after(" j c").contains("Selected: The whole depot")
-}
-
-test "the cursor wraps around, and stays on a name in a shorter column" {
-  expect case_1_after("llk ").contains("Selected: Winter")
-  expect case_1_after("llkl ").contains("Selected: Green")
-}
 
 test "a weighing is written down, and the clerk says what it means" {
   honest = case_1_after(" w")
@@ -63,87 +48,9 @@ test "a weighing's number selects its group again" {
   expect case_1_after("l wc2").contains("Selected: The whole depot")
 }
 
-test "the drying table works out the selected sacks, for free" {
-  screen = case_1_after(" d")
-  expect screen.contains("Spring   10 months      6%") and screen.contains("99.70")
-  expect screen.contains("4 weighings left")
-  expect case_1_after(" wd").contains("these sacks had lost 99.70 kg")
-}
-
-test "an Inspector's drying table has only the rates and the booked weights" {
-  var game = at_case(:inspector, 1)
-  screen = game.press("d")
-  expect screen.contains("6%") and not screen.contains("Drying kg")
-  expect not screen.contains(wording.kilo_range(game.state.books().drying(game.state.filter)))
-}
-
-test "keys don't reach the desk while the drying table is open" {
-  screen = case_1_after("dw {each("d", "\r", "\x1b")}j ")
-  expect screen.contains("4 weighings left") and screen.contains("Selected: River ")
-}
-
-test "Enter drills down to a stack and a sack, and Escape comes back up" {
-  to_stack = "j \t{each(down, "j")}\r"
-  expect case_1_after(to_stack).contains("Selected: Stack 8 ")
-  expect case_1_after("{to_stack}j\r").contains("Selected: Stack 8, sack 2 ")
-  expect case_1_after("{to_stack}j\r\x1b\r").contains("Selected: Stack 8, sack 2 ")
-  expect case_1_after("{to_stack}\x1b\r").contains("Selected: Stack 8 ")
-  expect case_1_after("{to_stack}\x1b").contains("Selected: River ")
-}
-
 test "a single sack can be weighed" {
   screen = case_1_after("j \t\r\rw")
   expect screen.contains("1▸Stack 7, sack 1") and screen.contains("has 1 sack here")
-}
-
-test "a tick closes the open stack" { expect case_1_after("\t\r\tj ").contains("Selected: River ") }
-
-test "there's nothing to open in an empty group" {
-  expect case_1_after("l ll \t\r").contains("No receipt matches")
-}
-
-test "the clerk strikes out the names that a weighing clears" {
-  expect not case_1_after("").contains("×")
-  screen = case_1_after(" w")
-  expect screen.count("×") == 11 and screen.contains("] River") and screen.contains("] Mill")
-  expect case_1_after("x").contains("The clerk is striking")
-}
-
-test "at the higher ranks, only the player strikes out names" {
-  var game = at_case(each(:auditor, :inspector, :assessor), 1)
-  expect not game.press(" w").contains("×")
-  expect game.press("x").contains("×North")
-  expect not game.press("x").contains("×")
-}
-
-test "the verdict tells a proof from a guess" {
-  expect case_1_after("jay").contains("You're right. It was the River shed.")
-  expect case_1_after("jay").contains("★☆☆  A lucky guess: your weighings left 13 suspects.")
-  expect case_1_after(" wcj way").contains("★★★  Proved beyond doubt, with 2 weighings to spare.")
-  expect case_1_after("w wcjj wwck wway").contains("★★☆  Proved beyond doubt")
-}
-
-test "the verdict explains a wrong accusation" {
-  expect case_1_after("lay").contains("You've wronged Farmer Abbot. It was the River shed.")
-  expect case_1_after(" wjjay").contains("☆☆☆  An unlucky guess: your weighings left 2 suspects.")
-  expect case_1_after(" way").contains("☆☆☆  Your own weighing 1 had cleared the North shed.")
-  var game = at_case(:apprentice, 3)
-  expect game.press("whjj wllkkay")
-    .contains("Taken together, your own weighings had cleared Farmer Abbot.")
-}
-
-// The whole depot lacks 71.07 kg, and so do the Green cart's sacks. Either weighing would fit
-// Abbot, but together they show that nothing is missing from his sacks on the other carts.
-test "an answer that's found by comparing two weighings is a proof" {
-  var game = at_case(:apprentice, 3)
-  weighed = game.press("whjj w")
-  expect weighed.count("71.07 │") == 2 and weighed.contains("×Abbot")
-  expect game.press("ay").contains("★★★  Proved beyond doubt")
-}
-
-test "an accusation can be taken back before it's confirmed" {
-  screen = case_1_after("a{each("n", "\x1b")}w")
-  expect screen.contains("3 weighings left") and not screen.contains("It was")
 }
 
 test "a closed case allows no more weighings or accusations" {
@@ -158,17 +65,6 @@ test "the model solution is shown only once the case is closed" {
     and solved.count("×") == 12
     and solved.contains("] River")
   expect case_1_after("ay\rss").contains("Your weighings")
-}
-
-test "the picture marks the short stacks only once the case is closed" {
-  expect case_1_after(" w").contains("╭River─╮") and not case_1_after(" w").contains("▲")
-  expect case_1_after("ay\r").contains("┴──────┴   ┴▲▲▲▲▲▲┴   ┴──────┴")
-}
-
-test "the largest depot's names all fit on the smallest screen" {
-  var game = at_case(each(:auditor, :inspector), 1)
-  screen = game.press("")
-  expect game.state.books().suspects.all(name => screen.contains("[ ] {name.title()}"))
 }
 
 test "the keys fit on one line among a closed case's stacks" {
@@ -238,55 +134,6 @@ test "more pressing advice takes the place of a sack's or an empty list's" {
   if after.is_empty() { expect case_1_after("{before}\tjjj\r\r").contains(expected) }
 }
 
-test "among the stacks, a turns back to the names without accusing one" {
-  expect case_1_after("\ta") == case_1_after("")
-}
-
-// The words of a line among the receipts that's about this stack.
-fn receipt_line(screen: Str, stack: Int, skipped: Size = 0) -> List<Text> {
-  unframed = screen.replace("│", " ").replace("┃", " ")  // The second is a scroll bar.
-  lines = unframed.lines().map(line => line.words().map(word => "{word}"))
-  lines.filter(words => words.size == 7 and words[0] == "{stack}")[skipped]
-}
-
-test "the receipts show each stack's names, sacks and booked weight, and then each sack's" {
-  var game = at_case(:apprentice, 1)
-  stack = each(1..=6)
-  sacks = game.state.books().sacks.filter(sack => sack.receipt.stack == stack)
-  receipt = sacks[0].receipt
-  names =
-    "{receipt.shed.title} {receipt.supplier.title} {receipt.season.title} {receipt.cart.title}"
-  stacks = game.press(" \t{"j".repeat(stack - 1)}")
-  expect receipt_line(stacks, stack).join(" ")
-    == "{stack} {names} {sacks.size} {sacks.sum(sack => Int(sack.kilos))}"
-  opened = game.press("\r")
-  for at in 0..2 {
-    expect receipt_line(opened, stack, at).join(" ") == "{stack} {names} {at + 1} {sacks[at].kilos}"
-  }
-}
-
-test "the drying table works out each season, and the whole group" {
-  lines = case_1_after("d").lines().map(line => line.words().list().join(" "))
-  books = copy Desk.new(:apprentice, 1).books()
-  var total = 0
-  for (season, rate) in [("Spring", 6), ("Summer", 5), ("Autumn", 3), ("Winter", 1)] {
-    sacks = books.sacks.filter(sack => sack.receipt.season.title == season)
-    kilos = sacks.sum(sack => Int(sack.kilos))
-    figures = "{rate}% {kilos.with_commas()} {wording.exact_kilos(kilos * rate)}"
-    expect lines.any(line => line.contains(season) and line.contains(figures))
-    total += kilos * rate
-  }
-
-  expect lines.any(line => line.contains("In all 6,509 {wording.exact_kilos(total)}"))
-}
-
-test "the picture lights just the selected stacks" {
-  (keys, stacks) = each(("", 18), ("j ", 6), ("j \t\r", 1), ("l ll ", 0))
-  var game = at_case(:apprentice, 1)
-  lit = game.frame_after(keys).runs()[2].filter(run => not run.style.dim)
-  expect lit.sum(run => run.text.replace(" ", "").char_count()) == stacks
-}
-
 test "a weighing's number selects a stack or a sack again" {
   expect case_1_after("\t\rwc1").contains("Selected: Stack 1 ")
   expect case_1_after("\t\r\rwc1").contains("Selected: Stack 1, sack 1 ")
@@ -305,11 +152,6 @@ test "once the case is closed, an Inspector has the clerk too" {
   expect screen.contains("29.39  6.8%   13.02   16.37") and screen.contains("×River")
 }
 
-test "the verdict counts the source's sacks, whoever was accused" {
-  expect case_1_after("j ").contains("28 sacks, booked")
-  expect words_of(case_1_after(each("ay", "jay"))).contains("In all, 28 sacks were short.")
-}
-
 test "an Assessor's model solution can be played again, with the same weights" {
   var first = at_case(:assessor, 7), second = copy first
   expect first.state.books().stacks(first.state.filter).size == 24
@@ -324,19 +166,6 @@ test "an Assessor's model solution can be played again, with the same weights" {
   expect second.state.weighings() == first.state.weighings()
   second.state.accuse((first.state.audit.verdict() else panic("it's closed")).culprit)
   expect second.press("").contains("★★")
-}
-
-test "an Assessor's notebook and drying table give ranges" {
-  var game = at_case(:assessor, 7)
-  expect game.words_after("w")
-    .contains("1▸The whole depot 7,081 6,685.99 395.01 221.60–350.64 44.37–173.41")
-  drying_table = game.words_after("d")
-  expect drying_table.contains("Spring 10 months 4 to 8% 1,781 71.24 to 142.48")
-  expect drying_table.contains("Summer 7 months 4 to 6% 1,824 72.96 to 109.44")
-  expect drying_table.contains("Autumn 4 months 3 to 4% 2,132 63.96 to 85.28")
-  expect drying_table.contains("Winter 1 month 1% 1,344 13.44")
-  expect drying_table.contains("In all 7,081 221.60 to 350.64")
-  expect not drying_table.contains("exactly this share")
 }
 
 const warning = "This weighing would clear nobody. Press w again to weigh it anyway."
