@@ -1,4 +1,5 @@
-import ./playing { at_case, case_1_after }
+import ./desk { mixed_desk }
+import ./playing { Game, at_case, case_1_after }
 
 test "the drying table works out the selected sacks, for free" {
   screen = case_1_after(" d")
@@ -40,4 +41,20 @@ test "an Assessor's notebook and drying table give ranges" {
   expect drying_table.contains("Winter 1 month 1% 1,344 13.44")
   expect drying_table.contains("In all 7,081 221.60 to 350.64")
   expect not drying_table.contains("exactly this share")
+}
+
+test "an Assessor sees for free what a selection's drying could hide, in all and by season" {
+  var game = Game { state: mixed_desk() }
+  screen = game.press("")
+  expect screen.contains("22.00 to 33.00 kg, which could hide 11 robbed sacks")
+  drying_table = game.words_after("d")
+  expect drying_table.contains("Spring 10 months 4 to 8% 200 8.00 to 16.00 4 of 4")
+  expect drying_table.contains("Autumn 4 months 3 to 4% 300 9.00 to 12.00 3 of 6")
+  expect drying_table.contains("Winter 1 month 1% 500 5.00 0 of 10")
+  expect drying_table.contains("In all 1,000 22.00 to 33.00 11 of 20")
+  winter = game.press("dllj ")
+  expect winter.contains(" 5.00 kg, which could hide no robbed sacks")
+  spring = game.press("c\t\r")
+  expect spring.contains("2.00 to 4.00 kg, which could hide 1 robbed sack.")
+  expect game.state.audit.weighings_left() == 4
 }

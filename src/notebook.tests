@@ -1,7 +1,7 @@
 import random
 import ./books { Filter }
 import ./cases { Rank }
-import ./playing { Game, at_case, weigh, weigh_past_warning }
+import ./playing { Game, at_case, case_1_after, weigh, weigh_past_warning }
 
 // The notebook's column of names, with the spaces that fill it.
 fn name_cells(desk: Desk, columns: Int) -> List<Text> {
@@ -112,4 +112,20 @@ test "long names that begin alike are told apart, and other lines are only cut o
   dealt = Desk.new(each(Rank.all), 7)
   var rng = random.new(1)
   for columns in 80..=120 { check_similar_groups(dealt, columns, edit rng) }
+}
+
+test "a weighing's number selects its group again" {
+  expect case_1_after("l wc1").contains("Selected: Abbot")
+  expect case_1_after("l wc2").contains("Selected: The whole depot")
+}
+
+test "a weighing's number selects a stack or a sack again" {
+  expect case_1_after("\t\rwc1").contains("Selected: Stack 1 ")
+  expect case_1_after("\t\r\rwc1").contains("Selected: Stack 1, sack 1 ")
+}
+
+test "once the case is closed, an Inspector has the clerk too" {
+  var game = at_case(:inspector, 1)
+  screen = game.press(" l way\r")
+  expect screen.contains("29.39  6.8%   13.02   16.37") and screen.contains("×River")
 }

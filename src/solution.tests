@@ -1,0 +1,83 @@
+// The model solution, which the player can see once the case is closed.
+import ./cases
+import ./desk { Desk }
+import ./playing { Game, at_case, case_1_after, weigh }
+import ./walkthrough { move_to }
+import ./wording
+
+test "the model solution is shown only once the case is closed" {
+  expect case_1_after("s") == case_1_after("")
+  solved = case_1_after("ay\rs")
+  expect solved.contains("A model solution")
+    and solved.count("×") == 12
+    and solved.contains("] River")
+  expect case_1_after("ay\rss").contains("Your weighings")
+}
+
+// Accuses the first name, closes the verdict, and turns to the model solution.
+fn solved(rank: cases.Rank, number: cases.CaseNumber) -> Game<Desk> {
+  var game = at_case(rank, number)
+  _ = game.press("ay\rs")
+  game
+}
+
+test "case 8's model solution is two weighings, which earn three stars" {
+  var closed = solved(:apprentice, 8)
+  expect closed.state.weighings().map(step => step.weight) == [2251_52, 851_18]
+  expect closed.press("").contains("Selected: North/River, Abbot/Birch, Blue/Green ")
+  second = closed.press("2")
+  expect second.contains("Selected: Birch, Green ") and second.contains("2▸Birch, Green ")
+
+  var game = at_case(:apprentice, 8)
+  expect weigh(edit game, "North River Abbot Birch Blue Green").contains("2,251.52")
+  expect weigh(edit game, "Birch Green").contains("851.18")
+  move_to(edit game.state, :shed(:north))
+  expect game.press("ay").contains("★★★  Proved beyond doubt, with 2 weighings to")
+}
+
+test "at every rank, the model solution leaves out what's sure to clear nobody" {
+  (rank, number, weights, source): (cases.Rank, Int, List<Int>, Str) = each(
+    (:apprentice, 8653, [2003_62, 1398_40], "Green"),
+    (:auditor, 4423, [3847_16, 3606_15], "Black"),
+    (:assessor, 42, [984_14, 810_21], "North"),
+    (:inspector, 56, [3387_98, 2751_21], "Autumn"),
+    (:inspector, 12, [3225_49, 1515_43, 3224_64], "Black"),
+  )
+
+  var game = solved(rank, number)
+  expect game.state.weighings().map(step => step.weight) == weights
+  screen = game.press("")
+  expect weights.all(weight => screen.contains(wording.exact_kilos(weight)))
+  expect screen.count("×") == game.state.books().suspects.size - 1 and screen.contains("] {source}")
+}
+
+test "an Assessor's model solution can be played again, with the same weights" {
+  var first = at_case(:assessor, 7), second = copy first
+  expect first.state.books().stacks(first.state.filter).size == 24
+    and first.state.books().suspects.size == 16
+  expect first.press("").contains("4 weighings left")
+  expect first.press("ay\rs").contains("A model solution")
+  for step in first.state.weighings() {
+    second.state.select(step.filter)
+    _ = second.press("w")
+  }
+
+  expect second.state.weighings() == first.state.weighings()
+  second.state.accuse((first.state.audit.verdict() else panic("it's closed")).culprit)
+  expect second.press("").contains("★★")
+}
+
+// A weighing that only turns out to clear nobody gets no warning, so it stays.
+test "the model solution is the method, without just the weighings that the clerk warns against" {
+  set_time_limit(120s)
+  var desk = Desk.new(each(:apprentice, :auditor, :assessor), each(1..=20)), closed = copy desk
+  for filter in closed.audit.method() {
+    desk.select(filter)
+    desk.is_warning = false
+    desk.weigh()
+  }
+
+  closed.accuse(:cart(:red))
+  closed.toggle_solution()
+  expect closed.weighings() == desk.audit.weighings
+}
