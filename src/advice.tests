@@ -5,8 +5,7 @@ import ./cases { Rank }
 import ./desk { Desk, mixed_desk }
 import ./evidence { Weighing }
 import ./notebook
-import ./playing { Game, at_case, case_1_after, weigh_past_warning }
-import ./samples { words_of }
+import ./playing { Game, advice_of, at_case, case_1_after, weigh_past_warning }
 import ./wording
 
 test "a weighing is written down, and the clerk says what it means" {
@@ -64,6 +63,21 @@ test "without a clerk to strike out names, nobody points out the last suspect" {
   expect not game.press("").contains("is left")
 }
 
+test "among the names, the advice goes by whether there's been a weighing, and who strikes out names" {
+  (rank, number, keys, opening): (Rank, Int, Str, Str) = each(
+    (:apprentice, 2, "", "Tick some names to select a group of sacks, and weigh it."),
+    (
+      :apprentice,
+      2,
+      " wc",
+      "Pick a group in which the names that aren't struck out have very different numbers of sacks.",
+    ),
+    (:auditor, 1, " wc", "Press x to strike out a name that you've cleared."),
+  )
+
+  expect advice_of(at_case(rank, number).press(keys)).starts_with(opening)
+}
+
 test "the list of stacks says what a weighing would take" {
   expect case_1_after("\t").contains("A weighing takes everything in this list")
 }
@@ -105,7 +119,7 @@ test "more pressing advice takes the place of a sack's or an empty list's" {
 
 // The keys that the two lines of advice tell the player to press.
 fn advised_keys(screen: Str) -> List<Text> {
-  words = words_of(screen.lines()[21..23].join(" ")).words().map(word => "{word}")
+  words = advice_of(screen).words().map(word => "{word}")
   var keys = List<Text>()
   for at in 1..words.size {
     is_key = words[at - 1] is "Press" | "press" or (words[at - 1] == "or" and words[at].size == 1)

@@ -23,6 +23,18 @@ test "Enter drills down to a stack and a sack, and Escape comes back up" {
   expect case_1_after("{to_stack}\x1b").contains("Selected: River ")
 }
 
+test "Enter turns from the names to the stacks and the sacks, and Escape turns back" {
+  var game = at_case(:apprentice, 2)
+  names = game.press("")
+  expect names.contains("╭ The books ─") and names.contains("Selected: The whole depot")
+  stacks = game.press("\r")
+  expect stacks.contains("╭ The books › stacks ─") and not stacks.contains("Sack no.")
+  sacks = game.press("\r")
+  expect sacks.contains("╭ The books › stacks › sacks ─") and sacks.contains("Sack no.")
+  expect sacks.contains("Selected: Stack 1 ")
+  expect game.press("\x1b") == stacks and game.press("\x1b") == names
+}
+
 test "a tick closes the open stack" { expect case_1_after("\t\r\tj ").contains("Selected: River ") }
 
 test "among the stacks, a turns back to the names without accusing one" {

@@ -2,8 +2,9 @@
 // here too, since only this module can build one.
 import ./books { Weight }
 import ./depot { Depot, Theft }
-import ./playing { case_1_after }
+import ./playing { advice_of, at_case, case_1_after, weigh }
 import ./samples { audit_of, dried_depot, mixed_books, ticking }
+import ./walkthrough { move_to }
 
 pub type Percent = Int where 0 <= it <= 100
 
@@ -60,4 +61,29 @@ test "a fifth weighing is refused" {
 test "a closed case allows no more weighings or accusations" {
   expect case_1_after("ay\rw").contains("The case is closed.")
   expect not case_1_after("ay\rjay").contains("You're right")
+}
+
+test "the refusals go in order: no sacks, a closed case, the same sacks, and no weighings left" {
+  var game = at_case(:apprentice, 2)
+  for title in ["North", "River"] { expect weigh(edit game, title).contains("▸{title}") }
+  for title in ["Abbot", "Birch"] {
+    expect weigh(edit game, title).contains("Press w again")
+    expect game.press("w").contains("▸{title}")
+  }
+
+  no_sacks = "Those ticks select no sacks, so there's nothing to weigh."
+  expect game.press("").contains("0 weighings left")
+  expect weigh(edit game, "River Winter").contains(no_sacks)
+  expect weigh(edit game, "North")
+    .contains("You weighed exactly these sacks in weighing 1, and they haven't changed.")
+  expect weigh(edit game, "Crane")
+    .contains("You have no weighings left. The books are still free to read.")
+
+  move_to(edit game.state, :shed(:mill))
+  expect game.press("ay").contains("★★☆")
+  _ = game.press("\r")
+  expect weigh(edit game, "River Winter").contains(no_sacks)
+  for title in ["North", "Crane"] {
+    expect advice_of(weigh(edit game, title)) == "The case is closed."
+  }
 }

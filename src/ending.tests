@@ -1,3 +1,4 @@
+import ./cases { Rank }
 import ./playing { at_case, case_1_after }
 import ./samples { words_of }
 
@@ -29,4 +30,17 @@ test "an answer that's found by comparing two weighings is a proof" {
 test "the verdict counts the source's sacks, whoever was accused" {
   expect case_1_after("j ").contains("28 sacks, booked")
   expect words_of(case_1_after(each("ay", "jay"))).contains("In all, 28 sacks were short.")
+}
+
+test "the verdict's story goes by the kind of source" {
+  (rank, number, source, clue, sacks): (Rank, Int, Str, Str, Int) = each(
+    (:apprentice, 2, "the Mill shed", "a loose board", 42),
+    (:apprentice, 3, "the Green cart", "a false floor", 44),
+    (:auditor, 4, "Farmer Abbot", "a neat slab of lead", 43),
+    (:auditor, 1, "the Summer tallyman", "remarkably fat hens", 59),
+  )
+
+  verdict = at_case(rank, number).words_after("ay")
+  expect verdict.contains("It was {source}.") and verdict.contains(clue)
+  expect verdict.contains("In all, {sacks} sacks were short.")
 }

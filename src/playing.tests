@@ -50,6 +50,9 @@ pub fn Game.resize<T: Screen>(edit self, columns: Int, rows: Int = 24) -> Text {
   @words_after("")
 }
 
+// The two lines under the notebook, as one.
+pub fn advice_of(screen: Str) -> Text { words_of(screen.lines()[21..23].join(" ")) }
+
 // Plays Apprentice case 1, whose source is the River shed.
 pub fn case_1_after(keys: Str) -> Text { at_case(:apprentice, 1).press(keys) }
 

@@ -14,6 +14,29 @@ test "the model solution is shown only once the case is closed" {
   expect case_1_after("ay\rss").contains("Your weighings")
 }
 
+const case_8_selection = "Selected: North/River, Abbot/Birch, Blue/Green "
+
+fn unstruck_names(game: Game<Desk>, screen: Str) -> List<Str> {
+  game.state.books().suspects
+    .map(name => name.title())
+    .filter(title => not screen.contains("×{title}"))
+}
+
+test "s switches the selection and the struck names between the model's weighings and the player's" {
+  var game = at_case(:apprentice, 8)
+  closed = game.press(" wcay\r")
+  expect unstruck_names(game, closed) == ["North", "Spring"]
+  model = game.press("s")
+  expect model.contains(case_8_selection) and unstruck_names(game, model) == ["North"]
+  own = game.press("s")
+  expect own.contains("Selected: North ") and unstruck_names(game, own) == ["North", "Spring"]
+}
+
+test "if the player made no weighings, a second s leaves the model's group selected" {
+  screen = at_case(:apprentice, 8).press("ay\rss")
+  expect screen.contains(case_8_selection) and not screen.contains("×")
+}
+
 // Accuses the first name, closes the verdict, and turns to the model solution.
 fn solved(rank: cases.Rank, number: cases.CaseNumber) -> Game<Desk> {
   var game = at_case(rank, number)
@@ -24,7 +47,7 @@ fn solved(rank: cases.Rank, number: cases.CaseNumber) -> Game<Desk> {
 test "case 8's model solution is two weighings, which earn three stars" {
   var closed = solved(:apprentice, 8)
   expect closed.state.weighings().map(step => step.weight) == [2251_52, 851_18]
-  expect closed.press("").contains("Selected: North/River, Abbot/Birch, Blue/Green ")
+  expect closed.press("").contains(case_8_selection)
   second = closed.press("2")
   expect second.contains("Selected: Birch, Green ") and second.contains("2▸Birch, Green ")
 

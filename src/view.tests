@@ -4,6 +4,11 @@ import ./desk { mixed_desk, mixed_desk_of }
 import ./playing { Game, at_case, case_1_after }
 import ./samples { mixed_books, robbed_depot, words_of }
 
+test "the heading has a dot for each weighing, which is hollow once it's spent" {
+  (keys, dots) = each(("", " ●●●●"), (" w", " ●●●○"))
+  expect at_case(:apprentice, 2).press(keys).lines()[0].trim_end().ends_with(dots)
+}
+
 test "the keys fit on one line among a closed case's stacks" {
   keys = case_1_after("ay\r\t").lines()[23]
   expect keys.contains("enter open") and keys.contains("q leave")
