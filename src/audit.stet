@@ -28,8 +28,8 @@ pub type Audit {
 
 pub type Refusal = case_closed | no_weighings_left
 
-// What the player is told once the case is closed. `solution` is what the method would have found.
-pub data Verdict { accused: Source, culprit: Source, is_won: Bool, solution: List<Weighing> }
+// What the player is told once the case is closed.
+pub data Verdict { accused: Source, culprit: Source, is_won: Bool }
 
 pub fn Audit.new(take depot: Depot, take method: List<Filter>, allowance: Size) -> Audit {
   proved require method.size <= allowance and is_complete(depot.books, method)
@@ -131,23 +131,30 @@ pub fn Audit.verdict(self) -> Verdict? {
       and verdict.culprit == @depot.culprit
   }
 
-  claim if result is some(verdict) {
-    verdict.solution.size <= @allowance
-      and singles_out(@depot.books, verdict.solution, @depot.culprit)
-      and every step in verdict.solution { step.weight == @depot.sum_of_sacks(step.filter) }
+  accused = try @accused
+  culprit = @depot.culprit
+  Verdict { accused, culprit, is_won: accused == culprit }
+}
+
+// What the scales would say of each of the method's groups, once the case is closed. Some of these
+// weighings may be wasted on this culprit, so they aren't yet the model solution.
+pub fn Audit.method_weighings(self) -> List<Weighing>? {
+  claim (result is none) == (@accused is none)
+  claim if result is some(steps) {
+    steps.size <= @allowance
+      and singles_out(@depot.books, steps, @depot.culprit)
+      and every step in steps { step.weight == @depot.sum_of_sacks(step.filter) }
   }
 
   // The player could make those weighings, and each innocent name is cleared by a single one.
-  claim if result is some(verdict) {
-    is_playable(@depot.books, verdict.solution.map(step => step.filter))
+  claim if result is some(steps) {
+    is_playable(@depot.books, steps.map(step => step.filter))
       and every name in @depot.books.suspects {
-        evidence.explains_each(@depot.books, verdict.solution, name) == (name == @depot.culprit)
+        evidence.explains_each(@depot.books, steps, name) == (name == @depot.culprit)
       }
   }
 
-  accused = try @accused
-  culprit = @depot.culprit
-  Verdict { accused, culprit, is_won: accused == culprit, solution: follow(@method, @depot) }
+  if @accused is none { none } else { follow(@method, @depot) }
 }
 
 // How much of a group's loss was drying and how much was theft, once the case is closed.

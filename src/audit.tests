@@ -29,7 +29,8 @@ test "a wrong accusation closes the case for good" {
   expect audit.weigh(Filter {}) fails :case_closed
   verdict = audit.verdict() else panic("the case is closed")
   expect not verdict.is_won and verdict.culprit == :supplier(:birch)
-  expect suspects_left(audit.books(), verdict.solution) == [verdict.culprit]
+  steps = audit.method_weighings() else panic("the case is closed")
+  expect suspects_left(audit.books(), steps) == [verdict.culprit]
 }
 
 test "the stars go by what was proved, and what was left to spare" {

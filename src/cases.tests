@@ -22,10 +22,10 @@ test "a case's number means the same case in every version" {
     (Rank.assessor, 7, 142, 7081_00, "River", 1075_61),
   )
 
-  audit = deal(rank, number)
+  var audit = deal(rank, number)
   expect audit.books().sacks.size == sacks and audit.books().booked(Filter {}) == booked
-  verdict = peek(audit)
-  expect verdict.culprit.title() == culprit and verdict.solution[0].weight == first_weight
+  audit.weigh(audit.method()[0])
+  expect peek(audit).culprit.title() == culprit and audit.weighings[0].weight == first_weight
 }
 
 test "each rank has the suspects and the weighings that README.md gives" {
@@ -43,11 +43,11 @@ test "a case is won by making its method's weighings, and naming who is left" {
   set_time_limit(120s)
   var audit = deal(each(Rank.all), each(1, 2, 3, 4, 5, 6, 7, 8, 9999, Int.max_value()))
   var groups = List<List<Sack>>()
-  for step in peek(audit).solution {
-    group = audit.books().group(step.filter)
+  for filter in copy audit.method() {
+    group = audit.books().group(filter)
     expect not group.is_empty() and not groups.has(group)
     groups.push(group)
-    audit.weigh(step.filter)
+    audit.weigh(filter)
   }
 
   [culprit] = suspects_left(audit.books(), audit.weighings) else { panic("one suspect is left") }

@@ -279,8 +279,8 @@ pub fn Desk.accuse(edit self, suspect: Source) {
 pub fn Desk.toggle_solution(edit self) {
   claim @audit == old @audit
 
-  @solution = if @solution is none and @audit.verdict() is some(verdict) {
-    without_waste(@books(), verdict.solution)
+  @solution = if @solution is none and @audit.method_weighings() is some(steps) {
+    without_waste(@books(), steps)
   } else {
     none
   }

@@ -1,23 +1,16 @@
 import ./cases { Rank }
 import ./desk { Desk, evenly_robbed_by }
 import ./evidence { suspects_left }
-import ./playing { Game }
+import ./playing { Game, tick }
 import ./walkthrough { move_to }
 
-test "the model solution can be ticked and weighed, and it wins whoever is guilty" {
+test "the method can be ticked and weighed past any warning, and it wins whoever is guilty" {
   set_time_limit(120s)
   dealt = Desk.new(each(Rank.all), 3)
-  var closed = copy dealt.audit
-  closed.accuse(:cart(:red))
-  steps = (closed.verdict() else panic("it's closed")).solution
   for culprit in dealt.books().suspects {
     var game = Game { state: evenly_robbed_by(dealt, culprit, 1_50, 50) }
-    for step in steps {
-      for name in step.filter.ticked {
-        move_to(edit game.state, name)
-        game.state.toggle_tick()
-      }
-
+    for filter in dealt.audit.method() {
+      tick(edit game.state, filter)
       _ = game.press("wwc")
     }
 

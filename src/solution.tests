@@ -1,7 +1,7 @@
 // The model solution, which the player can see once the case is closed.
-import ./cases
-import ./desk { Desk }
-import ./playing { Game, at_case, case_1_after, weigh }
+import ./cases { Rank }
+import ./desk { Desk, evenly_robbed_by }
+import ./playing { Game, at_case, case_1_after, tick, weigh }
 import ./walkthrough { move_to }
 import ./wording
 
@@ -103,4 +103,22 @@ test "the model solution is the method, without just the weighings that the cler
   closed.accuse(:cart(:red))
   closed.toggle_solution()
   expect closed.weighings() == desk.audit.weighings
+}
+
+test "the model solution can be ticked and weighed with no warning, and it wins whoever is guilty" {
+  set_time_limit(120s)
+  dealt = Desk.new(each(Rank.all), 3)
+  for culprit in dealt.books().suspects {
+    var game = Game { state: evenly_robbed_by(dealt, culprit, 1_50, 50) }, closed = copy game
+    expect closed.press("ay\rs").contains("A model solution")
+    for step in closed.state.weighings() {
+      tick(edit game.state, step.filter)
+      _ = game.press("wc")
+    }
+
+    expect game.state.audit.weighings == closed.state.weighings()
+    expect game.state.audit.suspects_left() == [culprit]
+    move_to(edit game.state, culprit)
+    expect game.press("ay").contains("Proved beyond doubt")
+  }
 }
