@@ -3,9 +3,9 @@ import random
 import ./books { Filter }
 import ./cases { Rank }
 import ./desk { Desk, mixed_desk }
-import ./evidence { Weighing }
 import ./notebook
 import ./playing { Game, advice_of, at_case, case_1_after, weigh_past_warning }
+import ./weighing { Weighing }
 import ./wording
 
 test "a weighing is written down, and the clerk says what it means" {

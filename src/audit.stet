@@ -3,10 +3,9 @@
 import ./books { Books, Filter }
 import ./comparisons
 import ./depot { Depot, Losses }
-import ./evidence {
-  Weighing, explains_all, follow, is_complete, is_playable, singles_out, suspects_left,
-}
+import ./evidence { explains_all, follow, is_complete, is_playable, singles_out, suspects_left }
 import ./sources { Source }
+import ./weighing { Weighing, explains_each }
 
 pub type Audit {
   depot: Depot,
@@ -150,7 +149,7 @@ pub fn Audit.method_weighings(self) -> List<Weighing>? {
   claim if result is some(steps) {
     is_playable(@depot.books, steps.map(step => step.filter))
       and every name in @depot.books.suspects {
-        evidence.explains_each(@depot.books, steps, name) == (name == @depot.culprit)
+        explains_each(@depot.books, steps, name) == (name == @depot.culprit)
       }
   }
 

@@ -5,8 +5,8 @@ part proofs/comparisons
 
 import ./books { Books, Filter, Range, Sack, Weight, Year, most_leeway }
 import ./depot { Depot, least_theft, most_theft }
-import ./evidence { Weighing, explains_each }
 import ./sources { Source }
+import ./weighing { Weighing, explains_each }
 
 pub const most_weighings = 4
 

@@ -3,10 +3,11 @@ import ./audit { Audit }
 import ./books { Books, Filter }
 import ./cases { CaseNumber, Rank }
 import ./evidence {
-  Weighing, explains_all, is_playable, is_sure_to_clear_nobody, no_reading_clears, singles_out,
-  suspects_left, without_waste, wastes_none,
+  explains_all, is_playable, is_sure_to_clear_nobody, no_reading_clears, singles_out, suspects_left,
+  wastes_none, without_waste,
 }
 import ./sources { Facet, Source }
+import ./weighing { Weighing }
 
 pub type Dialog = rules | drying_table | accusing(Source) | verdict | leaving
 

@@ -3,9 +3,9 @@ import extra/term_ui as ui
 import extra/tui { Style }
 import ./books { Sack, Year, drying_percent, total_drying }
 import ./desk { Desk }
-import ./evidence { could_hide }
 import ./sources { Season }
 import ./styles { faint, strong }
+import ./weighing { could_hide }
 import ./wording { exact_kilos, kilo_range, kilos, percent_range }
 
 table introduction(year: Year) -> Str {

@@ -3,8 +3,8 @@ import extra/term_ui as ui
 import extra/tui { Style }
 import ./books { Year }
 import ./desk { Desk }
-import ./evidence { Figures, Weighing }
 import ./styles { bad, faint, good, plain, strong }
+import ./weighing { Figures, Weighing }
 import ./wording { exact_kilos, kilo_range, kilos, sack_range, theft_range }
 
 // There's a row for each weighing in the allowance, so the screen doesn't shift as they're spent.

@@ -4,10 +4,10 @@ import extra/tui { Run }
 import ./browser
 import ./desk { Desk }
 import ./dialogs
-import ./evidence { could_hide }
 import ./notebook
 import ./sources { Source }
 import ./styles { accent, bad, faint, good, strong }
+import ./weighing { could_hide }
 import ./wording { exact_kilos }
 import ./yard
 
