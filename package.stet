@@ -4,7 +4,7 @@ stet 55 sha384:26ddffcae810c9e652173bd82c143449b901fbec22662ef3d37be99e9c436ea6b
 limits src/main.stet
   may run nothing
   // Few modules can get at the scales or the verdict. view.show's claims say when a screen does.
-  only src/audit, src/evidence may use src/depot.Depot.weigh
+  only src/audit, src/methods may use src/depot.Depot.weigh
   only src/audit may use src/depot.Depot.losses
   only src/desk may use src/cases.deal, src/audit.Audit.weigh, src/audit.Audit.accuse
   only src/desk may use src/audit.Audit.method_weighings

@@ -3,7 +3,8 @@
 import ./books { Books, Filter }
 import ./comparisons
 import ./depot { Depot, Losses }
-import ./evidence { explains_all, follow, is_complete, is_playable, singles_out, suspects_left }
+import ./evidence { explains_all, singles_out, suspects_left }
+import ./methods { follow, is_complete, is_playable }
 import ./sources { Source }
 import ./weighing { Weighing, explains_each }
 
@@ -66,9 +67,9 @@ pub fn Audit.method(self) -> [Filter] { @method }
 pub fn Audit.suspects_left(self) -> List<Source> {
   claim never panics
   claim result.has(@depot.culprit)
-  claim if evidence.are_weighings_of(@weighings, @method) { result == [@depot.culprit] }
+  claim if methods.are_weighings_of(@weighings, @method) { result == [@depot.culprit] }
 
-  proof evidence.method_singles_out(@depot.books, @method, @weighings, @depot.culprit)
+  proof methods.method_singles_out(@depot.books, @method, @weighings, @depot.culprit)
   suspects_left(@depot.books, @weighings)
 }
 

@@ -3,9 +3,10 @@ import ./audit { Audit }
 import ./books { Books, Filter }
 import ./cases { CaseNumber, Rank }
 import ./evidence {
-  explains_all, is_playable, is_sure_to_clear_nobody, no_reading_clears, singles_out, suspects_left,
-  wastes_none, without_waste,
+  explains_all, is_sure_to_clear_nobody, no_reading_clears, singles_out, suspects_left, wastes_none,
+  without_waste,
 }
+import ./methods { is_playable }
 import ./sources { Facet, Source }
 import ./weighing { Weighing }
 

@@ -3,7 +3,8 @@ import ./books { Books, Filter, Range, Weight, are_distinct }
 import ./comparisons {
   explains_together, fit_together, is_in, most_weighings, shortage_of, shortages_that_fit,
 }
-import ./depot { Depot, is_explained, least_theft, most_theft }
+import ./depot { is_explained, least_theft, most_theft }
+import ./methods { is_playable }
 import ./sources { Source }
 import ./weighing { Weighing, explains_each }
 
@@ -130,139 +131,6 @@ pub spec fn singles_out(books: Books, weighings: [Weighing], culprit: Source) ->
 // The suspect's guilt would explain the weighings, one by one and together.
 pub spec fn explains_all(books: Books, weighings: [Weighing], suspect: Source) -> Bool {
   explains_each(books, weighings, suspect) and explains_together(books, weighings, suspect)
-}
-
-// Whether some reading could be caused by either number of robbed sacks, in a group whose drying
-// has this much leeway.
-spec fn can_be_confused(count: Int, other: Int, leeway: Int) -> Bool {
-  least_theft * max(count, other) <= most_theft * min(count, other) + leeway
-}
-
-pub fn are_far_apart(count: Int, other: Int, leeway: Weight) -> Bool {
-  claim if count >= 0 and other >= 0 and leeway >= 0 {
-    result == not can_be_confused(count, other, leeway)
-  }
-
-  most_theft * count + leeway < least_theft * other
-    or most_theft * other + leeway < least_theft * count
-}
-
-// A method is a list of groups to weigh. It's complete if, for any two suspects, one of its
-// weighings is sure to clear one when the other is guilty.
-pub spec fn is_complete(books: Books, method: [Filter]) -> Bool {
-  every one in books.suspects {
-    every other in books.suspects {
-      one == other or any filter in method {
-        not can_be_confused(
-          books.count(filter, one),
-          books.count(filter, other),
-          books.leeway(filter),
-        )
-      }
-    }
-  }
-}
-
-pub fn check_method(books: Books, method: [Filter]) -> Bool {
-  claim result == is_complete(books, method)
-
-  counts: List<List<Int>> =
-    books.suspects.map(suspect => method.map(filter => books.count(filter, suspect)))
-  leeways = method.map(filter => books.leeway(filter))
-  for i, one in books.suspects {
-    for j, other in books.suspects {
-      if one != other and not are_told_apart(counts[i], counts[j], leeways) { return false }
-    }
-  }
-
-  true
-}
-
-fn are_told_apart(counts: [Int], others: [Int], leeways: [Weight]) -> Bool {
-  for at, count in counts {
-    if are_far_apart(count, others[at], leeways[at]) { return true }
-  }
-
-  false
-}
-
-// The player can tick each of the method's groups, and the desk will weigh them one after another.
-pub spec fn is_playable(books: Books, method: [Filter]) -> Bool {
-  every at, filter in method {
-    is_tickable(books, filter)
-      and books.has_sacks_in(filter)
-      and every earlier in 0..at { not books.is_same_group(method[earlier], filter) }
-  }
-}
-
-// The filter is just ticks, each beside a different name in the books.
-pub spec fn is_tickable(books: Books, filter: Filter) -> Bool {
-  filter.scope is :depot and every at, tick in filter.ticked {
-    books.suspects.has(tick) and not filter.ticked[..at].has(tick)
-  }
-}
-
-pub fn check_playable(books: Books, method: [Filter]) -> Bool {
-  claim result == is_playable(books, method)
-
-  for at, filter in method {
-    if not check_tickable(books, filter) or books.group(filter).is_empty() { return false }
-    if method[..at].any(earlier => books.selects_same(earlier, filter)) { return false }
-  }
-
-  true
-}
-
-fn check_tickable(books: Books, filter: Filter) -> Bool {
-  claim result == is_tickable(books, filter)
-
-  for at, tick in filter.ticked {
-    if not books.suspects.has(tick) or filter.ticked[..at].has(tick) { return false }
-  }
-
-  filter.scope is :depot
-}
-
-// Whoever makes a complete method's weighings is left with just the culprit.
-pub proof fn method_singles_out(
-  books: Books,
-  method: [Filter],
-  weighings: [Weighing],
-  culprit: Source,
-) {
-  require books.suspects.has(culprit),
-    is_complete(books, method),
-    explains_all(books, weighings, culprit)
-  claim if are_weighings_of(weighings, method) { singles_out(books, weighings, culprit) }
-}
-
-pub spec fn are_weighings_of(weighings: [Weighing], method: [Filter]) -> Bool {
-  weighings.size == method.size and every at, filter in method { weighings[at].filter == filter }
-}
-
-pub fn follow(method: [Filter], depot: Depot) -> List<Weighing> {
-  claim result.size == method.size
-  claim every at, filter in method {
-    result[at].filter == filter and result[at].weight == depot.sum_of_sacks(filter)
-  }
-
-  // A complete method leaves the culprit, and nobody else.
-  claim if is_complete(depot.books, method) {
-    every suspect in depot.books.suspects {
-      explains_all(depot.books, result, suspect) == (suspect == depot.culprit)
-    }
-  }
-
-  // Each of the others is cleared by a single weighing.
-  claim if is_complete(depot.books, method) {
-    every suspect in depot.books.suspects {
-      explains_each(depot.books, result, suspect) == (suspect == depot.culprit)
-    }
-  }
-
-  weighings = method.map(filter => Weighing { filter, weight: depot.weigh(filter) })
-  proof comparisons.culprit_explains(depot, weighings)
-  weighings
 }
 
 // These weighings, without each that's sure to clear nobody after those that are kept. Once a

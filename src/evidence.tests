@@ -1,14 +1,13 @@
 import random
 import ./books { Receipt, Sack, Year }
-import ./depot { Theft }
+import ./depot { Depot, Theft }
+import ./methods { follow }
 import ./samples { dried_depot, robbed_depot, small_books, small_method, stack_of, ticking }
 import ./sources { Cart, Season, Shed }
 
 fn left_after(take filter: Filter, weight: Weight) -> List<Str> {
   suspects_left(small_books(), [Weighing { filter, weight }]).map(suspect => suspect.title())
 }
-
-fn each_stack() -> List<Filter> { List.filled_by(4, at => Filter { scope: :stack(at + 1) }) }
 
 test "everyone is a suspect at first" {
   expect suspects_left(small_books(), []) == small_books().suspects
@@ -40,48 +39,6 @@ test "a sack that's in two weighings dried the same in both" {
   both = Weighing { filter: Filter {}, weight: 717_50 }
   expect suspects_left(books, [each(alone, both)]) == books.suspects
   expect suspects_left(books, [alone, both]) == [:supplier(:abbot)]
-}
-
-test "one heavily robbed sack can pass for two lightly robbed ones, but not for three" {
-  expect not are_far_apart(1, 2, 0) and are_far_apart(1, 3, 0) and are_far_apart(3, 1, 0)
-  expect are_far_apart(0, 1, 0) and not are_far_apart(0, 0, 0)
-}
-
-test "a kilogram of leeway in the drying can pass for a robbed sack" {
-  expect are_far_apart(0, 1, 99) and not are_far_apart(0, 1, 1_00)
-  expect are_far_apart(5, 1, 2_99) and not are_far_apart(5, 1, 3_00)
-}
-
-test "a method that could leave two suspects is rejected" {
-  expect check_method(small_books(), each_stack())
-  expect not check_method(small_books(), each_stack()[..2])
-  expect not check_method(small_books(), [])
-}
-
-test "a method that relies on old grain is rejected in a damp year" {
-  // Only the whole depot tells Birch's 2 sacks from Winter's 5, and Spring's drying could hide
-  // that.
-  method = [Filter {}] + each_stack()[..2] + each_stack()[3..]
-  expect check_method(small_books(), method) and not check_method(small_books(:damp), method)
-}
-
-test "a method that the player couldn't tick or weigh is rejected" {
-  expect check_playable(small_books(), small_method())
-  bad_step = each(
-    ticking([:shed(:north), :shed(:mill)]),      // These books have no Mill shed.
-    ticking([:shed(:north), :shed(:north)]),     // A second tick takes the first away.
-    ticking([:shed(:river), :season(:spring)]),  // There are no such sacks.
-    ticking([:season(:spring)]),                 // These are the first step's sacks again.
-    Filter { scope: :sack(1, 1) },
-  )
-
-  expect not check_playable(small_books(), small_method() + [bad_step])
-}
-
-test "a complete method finds any culprit, whatever was taken" (thefts: [Theft; 7]) {
-  culprit = small_books().suspects[each(0..8)]
-  robbed = robbed_depot(small_books(), culprit, thefts)
-  expect suspects_left(small_books(), follow(each_stack(), robbed)) == [culprit]
 }
 
 test "a solution stops at the weighing that leaves one suspect" {

@@ -2,7 +2,7 @@
 // each change that leaves no more pairs of suspects confused than before.
 import random { Rng }
 import ./books { Books, Filter, Stack, Weight }
-import ./evidence { are_far_apart, check_method, check_playable, is_complete, is_playable }
+import ./methods { are_far_apart, check_complete, check_playable, is_complete, is_playable }
 import ./sources { Facet, Source }
 
 // Dealing new books is quicker than searching for longer than this.
@@ -84,6 +84,6 @@ pub fn find_method(books: Books, allowance: Size, edit rng: Rng) -> List<Filter>
   }
 
   method = search(books, allowance, edit rng)
-  if method.size > allowance or not check_method(books, method) { return none }
+  if method.size > allowance or not check_complete(books, method) { return none }
   if check_playable(books, method) { method } else { none }
 }

@@ -2,7 +2,7 @@
 import ./audit { Audit }
 import ./books { Books, Filter, Receipt, Sack, Weight, Year }
 import ./depot { Depot, Theft }
-import ./evidence { check_method, check_playable }
+import ./methods { check_complete, check_playable }
 import ./sources { Source }
 
 // Stack  Shed   Supplier  Season  Cart  Sacks
@@ -64,7 +64,7 @@ pub fn robbed_depot(take books: Books, culprit: Source, thefts: [Theft]) -> Depo
 
 // A case can only be made from a method that solves it, so this checks the method as dealing does.
 pub fn audit_of(take robbed: Depot, take method: List<Filter>, allowance: Size = 4) -> Audit {
-  if not check_method(robbed.books, method) { panic("the method isn't complete") }
+  if not check_complete(robbed.books, method) { panic("the method isn't complete") }
   if not check_playable(robbed.books, method) { panic("the method isn't playable") }
   if method.size > allowance { panic("the method doesn't fit the allowance") }
   Audit.new(robbed, method, allowance)

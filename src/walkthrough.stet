@@ -2,7 +2,7 @@
 // be proved, since a case that's solvable on paper might not be at the desk.
 import ./books { Filter }
 import ./desk { Desk }
-import ./evidence { is_tickable }
+import ./methods { is_tickable }
 import ./sources { Facet, Source }
 
 // How many steps forward it is from one place to another, wrapping around at `size`.
