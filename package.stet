@@ -7,7 +7,7 @@ limits src/main.stet
   only src/audit, src/methods may use src/depot.Depot.weigh
   only src/audit may use src/depot.Depot.losses
   only src/desk may use src/cases.deal, src/audit.Audit.weigh, src/audit.Audit.accuse
-  only src/desk may use src/audit.Audit.method_weighings
+  only src/solution may use src/audit.Audit.method_weighings
   only src/view, src/walkthrough may use src/desk.Desk.weigh
   only src/dialogs, src/walkthrough may use src/desk.Desk.accuse
   only src/walkthrough may use src/audit.Audit.method

@@ -1,5 +1,7 @@
 // One case as it's played: the weighings that have been spent, and the accusation that ends it.
 // The depot is private, so the rest of the program can only learn about it from the scales.
+part proofs/audit
+
 import ./books { Books, Filter }
 import ./comparisons
 import ./depot { Depot, Losses }
@@ -71,28 +73,6 @@ pub fn Audit.suspects_left(self) -> List<Source> {
 
   proof methods.method_singles_out(@depot.books, @method, @weighings, @depot.culprit)
   suspects_left(@depot.books, @weighings)
-}
-
-// If no reading could clear a name, then the true one doesn't.
-pub proof fn keeps_suspect(audit: Audit, further: Weighing, name: Source) {
-  require audit.weighings.size < comparisons.most_weighings
-  require evidence.no_reading_clears(audit.books(), audit.weighings, further.filter)
-  require further.weight == audit.sum_of_sacks(further.filter)
-  require audit.books().suspects.has(name), explains_all(audit.books(), audit.weighings, name)
-  claim explains_all(audit.books(), audit.weighings + [further], name)
-
-  comparisons.culprit_explains(audit.depot, audit.weighings + [further])
-  prove audit.depot.weigh(further.filter) == further.weight
-  prove explains_all(audit.books(), audit.weighings + [further], audit.depot.culprit)
-  evidence.keeps_both(
-    audit.books(),
-    audit.weighings,
-    further.filter,
-    name,
-    audit.depot.culprit,
-    further.weight,
-  )
-  prove further == Weighing { filter: further.filter, weight: further.weight }
 }
 
 pub fn Audit.weighings_left(self) -> Size { @allowance - @weighings.size }

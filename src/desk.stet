@@ -2,11 +2,8 @@
 import ./audit { Audit }
 import ./books { Books, Filter }
 import ./cases { CaseNumber, Rank }
-import ./evidence {
-  explains_all, is_sure_to_clear_nobody, no_reading_clears, singles_out, suspects_left, wastes_none,
-  without_waste,
-}
-import ./methods { is_playable }
+import ./evidence { explains_all, is_sure_to_clear_nobody, no_reading_clears, suspects_left }
+import ./solution { is_model_of, model_of }
 import ./sources { Facet, Source }
 import ./weighing { Weighing }
 
@@ -40,18 +37,6 @@ pub type Desk {
   claim if @solution is some(steps) { @audit.accused is not none and is_model_of(steps, @audit) }
   // Whatever the player does, it's the same case, and no weighing or accusation is taken back.
   claim every method { @audit.carries_on(old @audit) }
-
-// They're true weighings that stop as soon as just the culprit is left. Whoever copies them can
-// tick and weigh each group, and could learn from each.
-spec fn is_model_of(steps: [Weighing], audit: Audit) -> Bool {
-  steps.size <= audit.allowance
-    and (every step in steps { step.weight == audit.sum_of_sacks(step.filter) })
-    and singles_out(audit.books(), steps, audit.culprit())
-    and (steps.is_empty()
-      or not singles_out(audit.books(), steps[..steps.size - 1], audit.culprit()))
-    and is_playable(audit.books(), steps.map(step => step.filter))
-    and wastes_none(audit.books(), steps)
-}
 
 pub fn Desk.new(rank: Rank, number: CaseNumber) -> Desk {
   claim result.rank == rank and result.number == number
@@ -281,11 +266,6 @@ pub fn Desk.accuse(edit self, suspect: Source) {
 pub fn Desk.toggle_solution(edit self) {
   claim @audit == old @audit
 
-  @solution = if @solution is none and @audit.method_weighings() is some(steps) {
-    without_waste(@books(), steps)
-  } else {
-    none
-  }
-
+  @solution = if @solution is none { model_of(@audit) } else { none }
   if @weighings().first() is some(first) { @select(first.filter) }
 }

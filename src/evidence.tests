@@ -2,7 +2,7 @@ import random
 import ./books { Receipt, Sack, Year }
 import ./depot { Depot, Theft }
 import ./methods { follow }
-import ./samples { dried_depot, robbed_depot, small_books, small_method, stack_of, ticking }
+import ./samples { dried_depot, robbed_depot, small_books, stack_of, ticking }
 import ./sources { Cart, Season, Shed }
 
 fn left_after(take filter: Filter, weight: Weight) -> List<Str> {
@@ -39,22 +39,6 @@ test "a sack that's in two weighings dried the same in both" {
   both = Weighing { filter: Filter {}, weight: 717_50 }
   expect suspects_left(books, [each(alone, both)]) == books.suspects
   expect suspects_left(books, [alone, both]) == [:supplier(:abbot)]
-}
-
-test "a solution stops at the weighing that leaves one suspect" {
-  (culprit, needed) =
-    each((Source.season(:winter), 4), (Source.supplier(:birch), 3), (Source.shed(:north), 2))
-  weighings = follow(small_method(), robbed_depot(small_books(), culprit, [1_50; 7]))
-  expect without_waste(small_books(), weighings) == weighings[..needed]
-}
-
-test "a solution keeps a weighing that only turns out to clear nobody" {
-  var books = small_books()
-  books.suspects = [:supplier(:abbot), :supplier(:birch)]
-  method = [ticking([:shed(:north)]), Filter { scope: :stack(1) }]
-  weighings = follow(method, robbed_depot(books, :supplier(:birch), [2_00; 7]))
-  expect suspects_left(books, weighings[..1]) == books.suspects
-  expect without_waste(books, weighings) == weighings
 }
 
 // Which of four weighings a sack is in.

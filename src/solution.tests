@@ -1,7 +1,12 @@
 // The model solution, which the player can see once the case is closed.
+import ./books { Filter }
 import ./cases { Rank }
 import ./desk { Desk, evenly_robbed_by }
+import ./evidence { suspects_left }
+import ./methods { follow }
 import ./playing { Game, at_case, case_1_after, tick, weigh }
+import ./samples { robbed_depot, small_books, small_method, ticking }
+import ./sources { Source }
 import ./walkthrough { move_to }
 import ./wording
 
@@ -121,4 +126,20 @@ test "the model solution can be ticked and weighed with no warning, and it wins 
     move_to(edit game.state, culprit)
     expect game.press("ay").contains("Proved beyond doubt")
   }
+}
+
+test "a solution stops at the weighing that leaves one suspect" {
+  (culprit, needed) =
+    each((Source.season(:winter), 4), (Source.supplier(:birch), 3), (Source.shed(:north), 2))
+  weighings = follow(small_method(), robbed_depot(small_books(), culprit, [1_50; 7]))
+  expect without_waste(small_books(), weighings) == weighings[..needed]
+}
+
+test "a solution keeps a weighing that only turns out to clear nobody" {
+  var books = small_books()
+  books.suspects = [:supplier(:abbot), :supplier(:birch)]
+  method = [ticking([:shed(:north)]), Filter { scope: :stack(1) }]
+  weighings = follow(method, robbed_depot(books, :supplier(:birch), [2_00; 7]))
+  expect suspects_left(books, weighings[..1]) == books.suspects
+  expect without_waste(books, weighings) == weighings
 }
