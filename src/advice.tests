@@ -140,7 +140,7 @@ fn advised_keys(screen: Str) -> List<Text> {
 fn Desk.after_key(take self, key: Str) -> Desk {
   var game = Game { state: self }
   _ = game.press(key)
-  game.state.notice.clear()
+  if not game.state.is_warning() { game.state.drop_remark() }
   game.state
 }
 

@@ -28,7 +28,8 @@ pub type Audit {
   // The sacks, the culprit, the method and the allowance never change.
   claim every method { @is_same_case(old self) }
 
-pub type Refusal = case_closed | no_weighings_left
+// `already_weighed` has the earlier weighing's place in the list, from 0.
+pub type Refusal = no_sacks | case_closed | already_weighed(Size) | no_weighings_left
 
 // What the player is told once the case is closed.
 pub data Verdict { accused: Source, culprit: Source, is_won: Bool }
@@ -77,8 +78,30 @@ pub fn Audit.suspects_left(self) -> List<Source> {
 
 pub fn Audit.weighings_left(self) -> Size { @allowance - @weighings.size }
 
+// Weighing no sacks, or the same ones again, is refused too, so that a slip doesn't cost a
+// weighing.
+pub spec fn Audit.can_weigh(self, filter: Filter) -> Bool {
+  @accused is none
+    and @weighings.size < @allowance
+    and @books().has_sacks_in(filter)
+    and every earlier in @weighings { not @books().is_same_group(earlier.filter, filter) }
+}
+
+// Why the group can't be weighed, if it can't. Where there are several reasons, the player is told
+// the first.
+pub fn Audit.refusal(self, filter: Filter) -> Refusal? {
+  claim (result is none) == @can_weigh(filter)
+
+  if @books().group(filter).is_empty() { return :no_sacks }
+  if @accused is not none { return :case_closed }
+  same = @weighings.find_where(earlier => @books().selects_same(earlier.filter, filter))
+  if same is some(at) { return :already_weighed(at) }
+  if @weighings_left() == 0 { return :no_weighings_left }
+  none
+}
+
 pub fn Audit.weigh(edit self, take filter: Filter) {
-  claim fails == (old @accused is not none or old @weighings.size == @allowance)
+  claim succeeds == (old self).can_weigh(old filter)
   claim if fails {
     self == old self
   } else {
@@ -89,8 +112,7 @@ pub fn Audit.weigh(edit self, take filter: Filter) {
 
   claim @accused == old @accused
 
-  if @accused is not none { fail Refusal.case_closed }
-  if @weighings_left() == 0 { fail Refusal.no_weighings_left }
+  if @refusal(filter) is some(refusal) { fail refusal }
   @weighings.push(Weighing { filter, weight: @depot.weigh(filter) })
   proof comparisons.culprit_explains(@depot, @weighings)
 }

@@ -14,6 +14,14 @@ test "the whole allowance can be spent, and no more" {
   expect audit.weigh(Filter {}) fails :no_weighings_left
 }
 
+test "no sacks, or the same ones again, are refused and cost nothing" {
+  var audit = small_audit()
+  for number in 1..=2 { audit.weigh(stack(number)) }
+  expect audit.weigh(stack(5)) fails :no_sacks
+  expect audit.weigh(small_method()[1]) fails :already_weighed(1)
+  expect audit.weighings_left() == 2
+}
+
 test "the case can still be won after the last weighing" {
   var audit = small_audit()
   for number in 1..=4 { audit.weigh(stack(number)) }

@@ -1,5 +1,5 @@
 // The auditor's desk: a case, what's selected in its books, and what the player can do there.
-import ./audit { Audit }
+import ./audit { Audit, Refusal }
 import ./books { Books, Filter }
 import ./cases { CaseNumber, Rank }
 import ./evidence { explains_all, is_sure_to_clear_nobody, no_reading_clears, suspects_left }
@@ -9,16 +9,16 @@ import ./weighing { Weighing }
 
 pub type Dialog = rules | drying_table | accusing(Source) | verdict | leaving
 
+// Why the last key didn't do its job.
+pub type Remark = refusal(Refusal) | warning | clerk_is_striking
+
 pub type Desk {
   pub readonly rank: Rank,
   pub readonly number: CaseNumber,
   pub readonly audit: Audit,
   pub readonly filter: Filter = Filter {},
   pub dialog: Dialog? = none,
-  // Why the last key was refused, if it was.
-  pub notice: Text = "",
-  // Whether the clerk has just held up a weighing, which the next w makes anyway.
-  pub is_warning: Bool = false,
+  pub readonly remark: Remark? = none,
   // The model solution, while the notebook has it. It's too slow to work out on every redraw.
   solution: List<Weighing>? = none,
   // The names that the player has struck out by hand.
@@ -149,46 +149,48 @@ pub fn Desk.find_selection(self) -> Size? {
   @weighings().find_where(weighing => @books().selects_same(weighing.filter, @filter))
 }
 
-// A weighing that could tell the player nothing is refused, so that a slip doesn't cost one.
-spec fn Desk.can_weigh(self) -> Bool {
-  @audit.accused is none
-    and @audit.weighings.size < @audit.allowance
-    and @books().has_sacks_in(@filter)
-    and every earlier in @audit.weighings { not @books().is_same_group(earlier.filter, @filter) }
+// Whether the clerk has just held up a weighing, which the next w makes anyway.
+pub fn Desk.is_warning(self) -> Bool { @remark is some(:warning) }
+
+pub fn Desk.drop_remark(edit self) {
+  claim @audit == old @audit
+
+  @remark = none
 }
 
-// A refusal comes before any warning.
+// The clerk warns once, and then gives way.
 fn Desk.is_warning_due(self) -> Bool {
+  proved require @audit.can_weigh(@filter)
+
   @rank.is_warning_given
-    and not @is_closed()
-    and @audit.weighings_left() > 0
+    and not @is_warning()
     and is_sure_to_clear_nobody(@books(), @audit.weighings, @filter)
 }
 
 pub fn Desk.weigh(edit self) {
   // It weighs just what's selected, or else it costs nothing and the player is told why.
-  claim if @is_warning {
+  claim if @is_warning() {
     @audit == old @audit
-  } else if (old self).can_weigh() {
+  } else if (old @audit).can_weigh(@filter) {
     @audit.weighings.size == old @audit.weighings.size + 1
       and @audit.weighings.last() is some(newest)
       and newest.filter == @filter
       and newest.weight == @audit.sum_of_sacks(@filter)
   } else {
-    @audit == old @audit and not @notice.is_empty()
+    @audit == old @audit and @remark is some(:refusal(_))
   }
 
   // The warning goes by the books and the notebook alone, so it tells the player nothing new.
-  claim @is_warning
-    == ((old self).can_weigh()
+  claim @is_warning()
+    == ((old @audit).can_weigh(@filter)
       and @rank is not :inspector
-      and not old @is_warning
+      and not (old self).is_warning()
       and no_reading_clears(@books(), old @audit.weighings, @filter))
 
   // A weighing that would clear a name is never held up.
   claim every held_up: Weighing {
     every name in @books().suspects {
-      if @is_warning
+      if @is_warning()
           and held_up.filter == @filter
           and held_up.weight == @audit.sum_of_sacks(@filter)
           and explains_all(@books(), @audit.weighings, name) {
@@ -203,20 +205,13 @@ pub fn Desk.weigh(edit self) {
   claim @audit.allowance == old @audit.allowance and @audit.accused == old @audit.accused
   claim @audit == old @audit or @audit.weighings.size == old @audit.weighings.size + 1
 
-  was_warned = replace(edit @is_warning, false)
-  if @books().group(@filter).is_empty() {
-    @notice = "Those ticks select no sacks, so there's nothing to weigh."
-  } else if not @is_closed() and @find_selection() is some(at) {
-    @notice = "You weighed exactly these sacks in weighing {at + 1}, and they haven't changed."
-  } else if not was_warned and @is_warning_due() {
-    @is_warning = true
+  if @audit.refusal(@filter) is some(refusal) {
+    @remark = :refusal(refusal)
+  } else if @is_warning_due() {
+    @remark = :warning
   } else {
-    @audit.weigh(@filter) catch refusal {
-      @notice = match refusal {
-        :no_weighings_left => "You have no weighings left. The books are still free to read."
-        :case_closed => "The case is closed."
-      }
-    }
+    @remark = none
+    @audit.weigh(@filter) catch _ { panic("the audit had no reason to refuse") }
   }
 }
 
@@ -247,7 +242,7 @@ pub fn Desk.toggle_strike(edit self) {
 
   name = @name_at_cursor()
   if @are_names_struck() {
-    @notice = "The clerk is striking out the names for you."
+    @remark = :clerk_is_striking
   } else if @pencilled.find(name) is some(at) {
     _ = @pencilled.remove(at)
   } else {

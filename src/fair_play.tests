@@ -81,7 +81,7 @@ test "until the scales differ, the screen is the same whoever is guilty and howe
   for key in presses {
     if key is :weigh {
       (after, other_after) = (game.state.after_w(), other.state.after_w())
-      expect after.is_warning == other_after.is_warning
+      expect after.is_warning() == other_after.is_warning()
       if after.audit.weighings != other_after.audit.weighings { continue }
     }
 

@@ -67,7 +67,7 @@ pub fn weigh(edit game: Game<Desk>, titles: Str, anyway: Bool = false) -> Text {
   }
 
   screen = game.press("w")
-  if anyway and game.state.is_warning { game.press("w") } else { screen }
+  if anyway and game.state.is_warning() { game.press("w") } else { screen }
 }
 
 // Adds the filter's ticks to any that are there.
@@ -81,5 +81,5 @@ pub fn tick(edit desk: Desk, filter: Filter) {
 pub fn weigh_past_warning(edit desk: Desk, filter: Filter) {
   desk.select(filter)
   desk.weigh()
-  if desk.is_warning { desk.weigh() }
+  if desk.is_warning() { desk.weigh() }
 }

@@ -101,7 +101,7 @@ test "the model solution is the method, without just the weighings that the cler
   var desk = Desk.new(each(:apprentice, :auditor, :assessor), each(1..=20)), closed = copy desk
   for filter in closed.audit.method() {
     desk.select(filter)
-    desk.is_warning = false
+    desk.drop_remark()
     desk.weigh()
   }
 

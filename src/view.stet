@@ -2,7 +2,7 @@
 import extra/term_ui as ui
 import extra/tui { Run }
 import ./browser
-import ./desk { Desk }
+import ./desk { Desk, Remark }
 import ./dialogs
 import ./notebook
 import ./sources { Source }
@@ -29,10 +29,13 @@ pub fn show(edit desk: Desk) -> Request {
   claim before Desk.accuse(_, _) { ui.is_pressed(:char('y')) returned true }
   claim Desk.weigh.calls.size <= 1
 
+  // A remark lasts until the next key. This handler gets each key once, before any shortcut or open
+  // box does, so it only ever drops what an earlier key left. A w keeps the warning, since that's
+  // how Desk.weigh knows to go ahead.
   ui.intercept_keys(event => {
-    desk.notice.clear()
-    if event is not :key(:char('w'), :plain) { desk.is_warning = false }
-    false
+    is_insisting = desk.is_warning() and event is :key(:char('w'), :plain)
+    if not is_insisting { desk.drop_remark() }
+    false  // The key goes on to do its usual job.
   })
 
   heading(desk)
@@ -116,14 +119,7 @@ fn selection_drying(desk: Desk) -> Text {
 }
 
 fn advice(desk: Desk) {
-  if not desk.notice.is_empty() { return ui.text(desk.notice, style: accent) }
-  if desk.is_warning {
-    return ui.text(
-      "This weighing would clear nobody. Press w again to weigh it anyway.",
-      style: accent,
-    )
-  }
-
+  if desk.remark is some(remark) { return ui.text(remark_text(remark), style: accent) }
   if last_suspect(desk) is some(name) {
     return ui.text(
       "Only {wording.full_name(name)} is left. Put the cursor on that name, and press a to accuse it.",
@@ -135,6 +131,20 @@ fn advice(desk: Desk) {
   if desk.find_selection() is some(at) { return ui.text(notebook.reading(desk, weighings[at])) }
 
   ui.text(next_step(desk), style: faint)
+}
+
+fn remark_text(remark: Remark) -> Text {
+  claim not result.is_empty()
+
+  match remark {
+    :refusal(:no_sacks) => "Those ticks select no sacks, so there's nothing to weigh."
+    :refusal(:case_closed) => "The case is closed."
+    :refusal(:already_weighed(at)) =>
+      "You weighed exactly these sacks in weighing {at + 1}, and they haven't changed."
+    :refusal(:no_weighings_left) => "You have no weighings left. The books are still free to read."
+    :warning => "This weighing would clear nobody. Press w again to weigh it anyway."
+    :clerk_is_striking => "The clerk is striking out the names for you."
+  }
 }
 
 // Only a clerk points this out.

@@ -62,7 +62,7 @@ pub fn play(edit desk: Desk) {
 
     select(edit desk, filter)
     desk.weigh()
-    if desk.is_warning { desk.weigh() }
+    if desk.is_warning() { desk.weigh() }
   }
 
   [name] = desk.audit.suspects_left() else { panic("one suspect is left") }
@@ -74,7 +74,7 @@ pub fn play(edit desk: Desk) {
 // weighing, so a warning or a refusal would leave that weighing out of the notebook.
 pub fn replay(edit desk: Desk, closed: Desk) {
   proved require closed.is_showing_solution() and desk.audit.is_same_case(closed.audit)
-  require desk.audit.weighings.is_empty() and not desk.is_closed() and not desk.is_warning
+  require desk.audit.weighings.is_empty() and not desk.is_closed() and not desk.is_warning()
   claim never panics
   claim desk.audit.weighings == closed.weighings()
   claim desk.audit.suspects_left() == [closed.audit.culprit()]

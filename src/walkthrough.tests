@@ -17,7 +17,7 @@ test "a model solution is played afresh with no warning or refusal, and leaves j
   closed.accuse(:cart(:red))
   closed.toggle_solution()
   replay(edit desk, closed)
-  expect desk.audit.weighings == closed.weighings() and desk.notice.is_empty()
+  expect desk.audit.weighings == closed.weighings() and desk.remark is none
   expect desk.audit.suspects_left() == [(closed.audit.verdict() else panic("it's closed")).culprit]
 }
 

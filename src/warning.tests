@@ -151,10 +151,11 @@ test "a warning is free, only holds up a weighing that clears nobody, and yields
 
     before = copy desk
     desk.weigh()
-    if not desk.is_warning { continue }
+    if not desk.is_warning() { continue }
     expect rank is not :inspector and desk.audit == before.audit
     desk.weigh()
-    expect desk.audit.weighings_left() == before.audit.weighings_left() - 1 and not desk.is_warning
+    expect desk.audit.weighings_left() == before.audit.weighings_left() - 1
+      and not desk.is_warning()
     expect desk.audit.weighings.last()?.filter == before.filter
     expect desk.audit.suspects_left() == before.audit.suspects_left()
   }
