@@ -1,12 +1,8 @@
-// The two lines under the notebook: the clerk's reading of a weighing, or what to do next.
 import random
 import ./books { Filter }
 import ./cases { Rank }
-import ./desk { Desk, mixed_desk }
-import ./notebook
+import ./desk { mixed_desk }
 import ./playing { Game, advice_of, at_case, case_1_after, weigh_past_warning }
-import ./weighing { Weighing }
-import ./wording
 
 test "a weighing is written down, and the clerk says what it means" {
   honest = case_1_after(" w")
@@ -45,10 +41,10 @@ test "the clerk says when drying could explain a loss, and calls names innocent 
     (978_00, "lost 22.00 kg", "No theft fits"),
   )
 
-  reading = notebook.reading(mixed_desk(), Weighing { filter: Filter {}, weight })
-  expect reading.contains(short) and reading.contains(sacks)
-  expect reading.contains("drying could explain it all") == (weight >= 967_00)
-  expect reading.contains("Every name that has a sack here is innocent") == (weight > 977_00)
+  said = reading(mixed_desk(), Weighing { filter: Filter {}, weight })
+  expect said.contains(short) and said.contains(sacks)
+  expect said.contains("drying could explain it all") == (weight >= 967_00)
+  expect said.contains("Every name that has a sack here is innocent") == (weight > 977_00)
 }
 
 test "the clerk says when one suspect is left" {

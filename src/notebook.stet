@@ -1,11 +1,11 @@
-// The record of the weighings, and what the clerk makes of each.
+// The record of the weighings, with the clerk's figures for each.
 import extra/term_ui as ui
 import extra/tui { Style }
 import ./books { Year }
 import ./desk { Desk }
 import ./styles { bad, faint, good, plain, strong }
 import ./weighing { Figures, Weighing }
-import ./wording { exact_kilos, kilo_range, kilos, sack_range, theft_range }
+import ./wording { exact_kilos, kilo_range, kilos }
 
 // There's a row for each weighing in the allowance, so the screen doesn't shift as they're spent.
 pub fn show(edit desk: Desk) {
@@ -79,26 +79,4 @@ fn entry(desk: Desk, number: Int, weighing: Weighing, is_selected: Bool) {
       }
     }
   })
-}
-
-pub fn reading(desk: Desk, weighing: Weighing) -> Text {
-  figures = weighing.figures(desk.books())
-  lost = exact_kilos(figures.lost)
-  short = kilo_range(figures.short)
-  robbed = weighing.robbed(desk.books())
-  if not desk.is_drying_worked_out() {
-    "These sacks have lost {lost} kg. Take off their drying. Whatever remains was stolen, at {theft_range()} from each of the source's sacks."
-  } else if robbed.most == 0 {
-    drying = if desk.books().year is :damp {
-      "drying could explain it all. No theft fits"
-    } else {
-      "all of that is drying"
-    }
-
-    "These sacks have lost {lost} kg, and {drying}. Every name that has a sack here is innocent."
-  } else if robbed.least == 0 {
-    "These sacks are {short} kg short, so drying could explain it all. It could also hide a theft: the source is a name that has {sack_range(robbed)} here."
-  } else {
-    "These sacks are {short} kg short after drying. At {theft_range()} a sack, the source is a name that has {sack_range(robbed)} here."
-  }
 }

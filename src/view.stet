@@ -1,11 +1,11 @@
 // The screen during a case, from top to bottom.
 import extra/term_ui as ui
 import extra/tui { Run }
+import ./advice
 import ./browser
-import ./desk { Desk, Remark }
+import ./desk { Desk }
 import ./dialogs
 import ./notebook
-import ./sources { Source }
 import ./styles { accent, bad, faint, good, strong }
 import ./weighing { could_hide }
 import ./wording { exact_kilos }
@@ -47,7 +47,7 @@ pub fn show(edit desk: Desk) -> Request {
   }
 
   notebook.show(edit desk)
-  ui.column(height: :fixed(2), padding: (1, 0), () => advice(desk))
+  ui.column(height: :fixed(2), padding: (1, 0), () => advice.show(desk))
   var request = shortcuts(edit desk)
   ui.row(padding: (1, 0), () => ui.key_help())
   if desk.dialog is some(dialog) and dialogs.show(edit desk, dialog) { request = :leave }
@@ -116,63 +116,4 @@ fn selection_drying(desk: Desk) -> Text {
   }
 
   "Its drying is {drying} kg, which could hide {sacks}."
-}
-
-fn advice(desk: Desk) {
-  if desk.remark is some(remark) { return ui.text(remark_text(remark), style: accent) }
-  if last_suspect(desk) is some(name) {
-    return ui.text(
-      "Only {wording.full_name(name)} is left. Put the cursor on that name, and press a to accuse it.",
-      style: accent,
-    )
-  }
-
-  weighings = desk.weighings()
-  if desk.find_selection() is some(at) { return ui.text(notebook.reading(desk, weighings[at])) }
-
-  ui.text(next_step(desk), style: faint)
-}
-
-fn remark_text(remark: Remark) -> Text {
-  claim not result.is_empty()
-
-  match remark {
-    :refusal(:no_sacks) => "Those ticks select no sacks, so there's nothing to weigh."
-    :refusal(:case_closed) => "The case is closed."
-    :refusal(:already_weighed(at)) =>
-      "You weighed exactly these sacks in weighing {at + 1}, and they haven't changed."
-    :refusal(:no_weighings_left) => "You have no weighings left. The books are still free to read."
-    :warning => "This weighing would clear nobody. Press w again to weigh it anyway."
-    :clerk_is_striking => "The clerk is striking out the names for you."
-  }
-}
-
-// Only a clerk points this out.
-fn last_suspect(desk: Desk) -> Source? {
-  if desk.is_closed() or not desk.are_names_struck() { return none }
-  if desk.audit.suspects_left() is [name] { name } else { none }
-}
-
-fn next_step(desk: Desk) -> Text {
-  if desk.is_closed() and desk.books().year is :damp {
-    "The case is closed. Press s to switch between your weighings and a model solution, and a weighing's number to see its true drying and theft."
-  } else if desk.is_closed() {
-    "The case is closed. Press s to switch between your weighings and a model solution, and a weighing's number to see its group."
-  } else if desk.audit.weighings_left() == 0 {
-    "That was your last weighing. Read the books for as long as you like, and then put the cursor on a name and press a to accuse it."
-  } else if desk.is_at_receipts and desk.books().group(desk.filter).is_empty() {
-    "Those ticks select no sacks. Press Tab to change them, or c to clear them."
-  } else if desk.is_at_receipts and desk.filter.scope is :sack(_, _) {
-    "A weighing takes just this sack. Press Escape to go back to its stack."
-  } else if desk.is_at_receipts {
-    "A weighing takes everything in this list. To weigh only the line at the cursor, press Enter first."
-  } else if desk.audit.weighings.is_empty() and desk.books().year is :damp {
-    "Tick names to select a group. Each number counts a name's selected sacks. Old grain's drying can hide a theft, so weigh young grain, where it shows."
-  } else if desk.audit.weighings.is_empty() {
-    "Tick some names to select a group of sacks, and weigh it. Each number says how many of the selected sacks came through that name."
-  } else if desk.rank.are_names_struck {
-    "Pick a group in which the names that aren't struck out have very different numbers of sacks. A weighing's number selects its group again."
-  } else {
-    "Press x to strike out a name that you've cleared. A weighing's number selects its group again."
-  }
 }
