@@ -17,7 +17,9 @@ pub table Rank | title: Str | breadth: Size | allowance: Size | year: Year
   assessor   | "Assessor"   | 4 | 4 | :damp  | true  | false | true
 }
 
-// A further weighing wouldn't be compared with the others.
+// comparisons.stet only compares the first `most_weighings` weighings of a case. With a larger
+// allowance, the clerk, the warning and the stars would miss what the later ones show together with
+// the rest. So this stops a rank from being given more, until the comparisons can take more too.
 claim every rank: Rank { rank.allowance <= most_weighings }
 
 pub type CaseNumber = Int where it >= 1

@@ -7,6 +7,35 @@ import ./styles { bad, faint, good, plain, strong }
 import ./weighing { Figures, Weighing }
 import ./wording { exact_kilos, kilo_range, kilos }
 
+// The columns of figures, which come after the group's name.
+table Column   | heading: Str {
+  booked       | "Books"
+  scales       | "Scales"
+  lost         | "Lost"
+  percent_lost | ""
+  drying       | "Drying"
+  short        | "Short"
+}
+
+fn Column.is_shown(self, desk: Desk) -> Bool {
+  match self {
+    :booked | :scales | :lost => true
+    // A damp year's ranges are wide, so they take this one's room.
+    :percent_lost => desk.books().year is :usual
+    // An Inspector has to work these out.
+    :drying | :short => desk.is_drying_worked_out()
+  }
+}
+
+table width(column: Column, year: Year) -> Size {
+  :booked           | _      => 7
+  :scales           | _      => 10
+  :lost             | _      => 9
+  :percent_lost     | _      => 6
+  :drying or :short | :usual => 8
+  :drying or :short | :damp  => 15
+}
+
 // There's a row for each weighing in the allowance, so the screen doesn't shift as they're spent.
 pub fn show(edit desk: Desk) {
   claim desk.audit == old desk.audit
@@ -30,53 +59,46 @@ pub fn show(edit desk: Desk) {
   }
 }
 
-fn figure(text: Str, width: Size, style: Style = plain) {
-  ui.label(text, style: style, align: :right, width: :fixed(width))
-}
-
-// A damp year's ranges are wide, so they take the room of the percentage lost.
-fn range_width(year: Year) -> Size {
-  if year is :damp { 15 } else { 8 }
-}
-
 fn headings(desk: Desk) {
-  year = desk.books().year
   ui.row(style: faint, () => {
     ui.label("  Group", width: :fill)
-    figure("Books", 7)
-    figure("Scales", 10)
-    figure("Lost", 9)
-    if year is :usual { figure("", 6) }
-    if desk.is_drying_worked_out() {
-      figure("Drying", range_width(year))
-      figure("Short", range_width(year))
-    }
+    cells(desk, column => (column.heading, plain))
   })
 }
 
 fn entry(desk: Desk, number: Int, weighing: Weighing, is_selected: Bool) {
   books = desk.books()
-  Figures { booked, scales, lost, drying, short } = weighing.figures(books)
+  figures = weighing.figures(books)
   ui.row(style: if is_selected { strong } else { plain }, () => {
     marker = if is_selected { "▸" } else { " " }
     ui.label("{number}{marker}")
-    ui.with_size(height: :fixed(1), (width, _) => {
-      column = desk.weighings().map(line => line.filter)
-      ui.label(wording.name_in_column(books, weighing.filter, column, width))
+    ui.with_size(height: :fixed(1), (room, _) => {
+      groups = desk.weighings().map(line => line.filter)
+      ui.label(wording.name_in_column(books, weighing.filter, groups, room))
     })
 
-    figure(kilos(booked), 7)
-    figure(exact_kilos(scales), 10)
-    figure(exact_kilos(lost), 9)
-    if books.year is :usual { figure(wording.percent(lost, booked), 6) }
-    if desk.is_drying_worked_out() {
-      width = range_width(books.year)
-      figure(kilo_range(drying, "–"), width)
-      if short.most == 0 {
-        figure("none", width, good)
-      } else {
-        figure(kilo_range(short, "–"), width, if short.least == 0 { plain } else { bad })
-      }
-    }
+    cells(desk, column => figure(figures, column))
   })
+}
+
+// The headings and the entries are both laid out here, so they always line up.
+fn cells(desk: Desk, cell: fn(Column) -> (Text, Style)) {
+  for column in Column.all {
+    if not column.is_shown(desk) { continue }
+    (text, style) = cell(column)
+    ui.label(text, style: style, align: :right, width: :fixed(width(column, desk.books().year)))
+  }
+}
+
+fn figure(figures: Figures, column: Column) -> (Text, Style) {
+  Figures { booked, scales, lost, drying, short } = figures
+  match column {
+    :booked => (kilos(booked), plain)
+    :scales => (exact_kilos(scales), plain)
+    :lost => (exact_kilos(lost), plain)
+    :percent_lost => (wording.percent(lost, booked), plain)
+    :drying => (kilo_range(drying, "–"), plain)
+    :short if short.most == 0 => ("none", good)
+    :short => (kilo_range(short, "–"), if short.least == 0 { plain } else { bad })
+  }
 }
