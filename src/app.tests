@@ -1,4 +1,4 @@
-import ./playing { Game, at_title }
+import ./playing { Game, advice_of, at_title }
 import ./samples { words_of }
 
 test "the title screen starts a case at the chosen rank" {
@@ -58,16 +58,16 @@ test "a terminal that's too small takes no keys, and the case waits" {
   expect game.press("") == before
 }
 
-fn at_case_2() -> Game<App> {
+fn at_apprentice_case(number: CaseNumber) -> Game<App> {
   var game = at_title()
-  game.state.start_case(:apprentice, 2)
+  game.state.start_case(:apprentice, number)
   game
 }
 
 const question = "Give up this case? It isn't saved."
 
 test "on a terminal that's too small, q asks first, and n leaves the case with its warning" {
-  var game = at_case_2()
+  var game = at_apprentice_case(2)
   warned = game.words_after(" wcllk w")
   expect warned.contains("Press w again") and warned.contains("3 weighings left")
   _ = game.resize(70)
@@ -83,7 +83,7 @@ test "on a terminal that's too small, q asks first, and n leaves the case with i
 }
 
 test "enlarging the terminal drops the question, and leaves an open box as it was" {
-  var game = at_case_2()
+  var game = at_apprentice_case(2)
   accusing = game.words_after("a")
   expect accusing.contains("Do you accuse the North shed?")
     and accusing.contains("4 weighings left")
@@ -100,7 +100,7 @@ test "enlarging the terminal drops the question, and leaves an open box as it wa
 }
 
 test "a y doesn't answer a question that the small terminal hides" {
-  var game = at_case_2()
+  var game = at_apprentice_case(2)
   leaving = game.words_after("q")
   expect not game.resize(80, 23).contains(question)
   _ = game.press(each("y", "qny"))
@@ -140,7 +140,7 @@ test "at any size, an open case is given up exactly by a y to the question" (
   steps: List<Step>,
 ) {
   set_time_limit(120s)
-  var game = at_case_2()
+  var game = at_apprentice_case(2)
   var screen = game.resize(start.columns, start.rows)
   for step in steps {
     is_agreed = step is :press(:yes) and screen.contains(question)
@@ -156,4 +156,34 @@ test "at any size, an open case is given up exactly by a y to the question" (
 
 test "the next case is at the same rank" {
   expect at_title().press("j\ray\rn").contains("Auditor, case")
+}
+
+test "README.md's first game runs as it's shown" {
+  var game = at_apprentice_case(1)
+  expect game.press("").count("[ ] ") == 13
+  north = game.press(" w")
+  expect north.contains("49 sacks, booked") and north.count("×") == 11
+  expect north.contains("] River") and north.contains("] Mill")
+  expect advice_of(north)
+    == "These sacks have lost 99.70 kg, and all of that is drying. Every name that has a sack here is innocent."
+
+  river = game.press("cj w")
+  expect river.contains(
+    "  Group                       Books    Scales     Lost        Drying   Short"
+  )
+  expect river.contains(
+    "1 North                       2,494  2,394.30    99.70  4.0%   99.70    none"
+  )
+  expect river.contains(
+    "2▸River                       1,377  1,278.60    98.40  7.1%   61.43   36.97"
+  )
+  expect advice_of(river)
+    == "Only the River shed is left. Put the cursor on that name, and press a to accuse it."
+
+  verdict = game.press("ay")
+  expect verdict.contains("You're right. It was the River shed.")
+  expect verdict.contains("★★★  Proved beyond doubt, with 2 weighings to spare.")
+  expect game.press("\rq").contains("Choose your rank") and not game.session.has_quit()
+  _ = game.press("q")
+  expect game.session.has_quit()
 }
