@@ -93,7 +93,7 @@ Long names are cut to fit the notebook. Lines that would then read the same star
 
 **You only spend what you ask to.**
 - A weighing is refused exactly when one of the four reasons above applies. Unless it's refused or you're warned, it takes just the selected sacks, and costs one from your allowance.
-- Otherwise the clerk warns you exactly when no reading that's still possible would clear a name, unless you're an Inspector or the warning is already showing. So a weighing that would clear a name is never held up, and a warning gives nothing away. Neither a warning nor a refusal costs anything.
+- If it isn't refused, the clerk warns you exactly when no reading that's still possible would clear a name, unless you're an Inspector or the warning is already showing. So a weighing that would clear a name is never held up, and a warning gives nothing away. Neither a warning nor a refusal costs anything.
 - During a case, only `w` spends a weighing, only `y` makes an accusation, and neither can be taken back. At any size of terminal, no key but `y` or Ctrl-C ends an open case, deals it afresh or quits the program.
 
 **The verdict is fair.**

@@ -2,9 +2,9 @@ import ./cases { Rank }
 import ./depot { Theft }
 import ./desk { Desk, evenly_robbed_by }
 import ./evidence { suspects_left }
-import ./playing { Game, tick }
+import ./playing { Game }
 import ./samples { robbed_depot, small_books, small_method, ticking }
-import ./walkthrough { move_to }
+import ./walkthrough { move_to, select }
 
 fn each_stack() -> List<Filter> { List.filled_by(4, at => Filter { scope: :stack(at + 1) }) }
 
@@ -56,7 +56,7 @@ test "the method can be ticked and weighed past any warning, and it wins whoever
   for culprit in dealt.books().suspects {
     var game = Game { state: evenly_robbed_by(dealt, culprit, 1_50, 50) }
     for filter in dealt.audit.method() {
-      tick(edit game.state, filter)
+      select(edit game.state, filter)
       _ = game.press("wwc")
     }
 

@@ -70,14 +70,6 @@ pub fn weigh(edit game: Game<Desk>, titles: Str, anyway: Bool = false) -> Text {
   if anyway and game.state.is_warning() { game.press("w") } else { screen }
 }
 
-// Adds the filter's ticks to any that are there.
-pub fn tick(edit desk: Desk, filter: Filter) {
-  for name in filter.ticked {
-    move_to(edit desk, name)
-    desk.toggle_tick()
-  }
-}
-
 pub fn weigh_past_warning(edit desk: Desk, filter: Filter) {
   desk.select(filter)
   desk.weigh()

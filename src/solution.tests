@@ -4,10 +4,10 @@ import ./cases { Rank }
 import ./desk { Desk, evenly_robbed_by }
 import ./evidence { suspects_left }
 import ./methods { follow }
-import ./playing { Game, at_case, case_1_after, tick, weigh }
+import ./playing { Game, at_case, case_1_after, weigh }
 import ./samples { robbed_depot, small_books, small_method, ticking }
 import ./sources { Source }
-import ./walkthrough { move_to }
+import ./walkthrough { move_to, select }
 import ./wording
 
 test "the model solution is shown only once the case is closed" {
@@ -117,7 +117,7 @@ test "the model solution can be ticked and weighed with no warning, and it wins 
     var game = Game { state: evenly_robbed_by(dealt, culprit, 1_50, 50) }, closed = copy game
     expect closed.press("ay\rs").contains("A model solution")
     for step in closed.state.weighings() {
-      tick(edit game.state, step.filter)
+      select(edit game.state, step.filter)
       _ = game.press("wc")
     }
 
@@ -128,14 +128,14 @@ test "the model solution can be ticked and weighed with no warning, and it wins 
   }
 }
 
-test "a solution stops at the weighing that leaves one suspect" {
+test "a model solution stops at the weighing that leaves one suspect" {
   (culprit, needed) =
     each((Source.season(:winter), 4), (Source.supplier(:birch), 3), (Source.shed(:north), 2))
   weighings = follow(small_method(), robbed_depot(small_books(), culprit, [1_50; 7]))
   expect without_waste(small_books(), weighings) == weighings[..needed]
 }
 
-test "a solution keeps a weighing that only turns out to clear nobody" {
+test "a model solution keeps a weighing that only turns out to clear nobody" {
   var books = small_books()
   books.suspects = [:supplier(:abbot), :supplier(:birch)]
   method = [ticking([:shed(:north)]), Filter { scope: :stack(1) }]

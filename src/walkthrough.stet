@@ -34,7 +34,8 @@ pub fn move_to(edit desk: Desk, name: Source) {
   }
 }
 
-fn select(edit desk: Desk, filter: Filter) {
+// Clears the ticks, and then ticks each of the filter's names.
+pub fn select(edit desk: Desk, filter: Filter) {
   proved require is_tickable(desk.books(), filter)
   claim desk.filter == filter and desk.audit == old desk.audit
 
